@@ -1,13 +1,18 @@
 // The state of the interface, and what the game master can do to it.
 import idmap { Id }
 import unicode
-import ./encounter { Combatant, Encounter }
+import ./encounter { Combatant, Encounter, Refusal }
+import ./news { Announcement }
 
 // The question that's on the screen.
 pub type Dialog = adding
 
 pub data App {
   fight: Encounter = Encounter.new(),
+  // It's frozen because the whole App is copied for each key.
+  log: Frozen<List<Announcement>> = Frozen.of([]),
+  // How many lines at the end of the log came from the latest change.
+  fresh_lines: Size = 0,
   // The highlighted place in the order.
   selected: Size = 0,
   dialog: Dialog? = none,
@@ -26,6 +31,38 @@ pub fn App.open(edit self, take dialog: Dialog) {
 
 pub fn App.close_dialog(edit self) { @dialog = none }
 
+// Every change to the fight goes through here. `change` makes it, and returns what to announce.
+fn App.perform(edit self, change: fn(edit Encounter) -> Text fails Refusal) {
+  var fight = copy @fight
+  headline = change(edit fight) catch refusal { return @warning.add(refusal.message) }
+
+  var lines = List<Announcement>()
+  if fight.round != @fight.round { lines.push(news.new_round(fight.round)) }
+  lines.push(news.action(headline))
+
+  @fight = fight
+  @fresh_lines = lines.size
+  @log.edit_value(log => log.extend(lines))
+}
+
+// Ends the turn that's under way, or else begins the next. These are two steps so that the order
+// can still change, and whoever is up can delay, before anything ends at the start of a turn.
+pub fn App.advance(edit self) {
+  @perform((edit fight) => {
+    if fight.acting is some(id) {
+      fight.end_turn()
+      "{fight.name_of(id)}'s turn ends."
+    } else {
+      fight.begin_turn()
+      "{acting_name(fight)}'s turn begins."
+    }
+  })
+}
+
+fn acting_name(fight: Encounter) -> Str {
+  fight.name_of(fight.acting else panic("a turn is under way"))
+}
+
 // Adds the combatant that was typed, as in "Goblin 12". The dialog stays open for the next one,
 // until an empty line closes it.
 pub fn App.add_typed(edit self) {
@@ -33,8 +70,11 @@ pub fn App.add_typed(edit self) {
   (name, initiative) = parse_combatant(@typed)
     else return @warning.add("Type a name and then a whole number, as in Goblin 12.")
 
-  newcomer = @fight.add(unused_name(@fight, name), initiative)
-  @selected = @fight.place_of(newcomer)
+  @perform((edit fight) => {
+    newcomer = fight.add(unused_name(fight, name), initiative)
+    "{fight.name_of(newcomer)} joins at initiative {initiative}."
+  })
+
   @typed.clear()
 }
 

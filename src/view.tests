@@ -43,3 +43,35 @@ test "a line with no name or no initiative stays, to be corrected" {
   expect table.names() == "" and table.app.typed == line
   expect table.screen.contains("Type a name and then a whole number")
 }
+
+const party = "nWizard 18\rOrc 12\rCleric 5\r\r"
+
+// What the latest change announced.
+fn Table.news(self) -> List<Text> {
+  @app.log.value.last_items(@app.fresh_lines).map(line => line.text)
+}
+
+test "Space begins a turn, and then ends it" {
+  var table = after(party)
+  expect table.screen.contains("Wizard is up, to open round 1")
+  table.press(" ")
+  expect table.news() == ["Round 1", "Wizard's turn begins."]
+  expect table.screen.contains("▶ 18 Wizard")
+  table.press(" ")
+  expect table.news() == ["Wizard's turn ends."]
+  expect table.screen.contains("Round 1 · Orc is up") and table.screen.contains("▷ 12 Orc")
+}
+
+test "a refusal is shown until the next key" {
+  var table = after(" ")
+  expect table.screen.contains("Add a combatant first.")
+  table.press("z")
+  expect not table.screen.contains("Add a combatant first.")
+}
+
+test "the log scrolls back, and returns to its end when there's news" {
+  var table = after("{party}     [[")
+  expect table.screen.contains("Wizard joins at initiative 18.")
+  table.press(" ")
+  expect table.screen.contains("Cleric's turn ends.")
+}
