@@ -3,12 +3,15 @@
 // There's no cursor into the order. Each combatant records whether it has gone in this round, and
 // the first that hasn't is up next, so changing the order can't repeat a turn or skip one.
 import idmap { Id, IdMap }
+import ./effect { Effect, Lasts }
 
 pub data Combatant {
   name: Text,
   initiative: Int,
   // The last round in which this combatant's chance to act was used up.
   last_round: Size,
+  turns_begun: Size = 0,
+  turns_ended: Size = 0,
 }
 
 pub table Refusal | message: Str {
@@ -20,6 +23,7 @@ pub table Refusal | message: Str {
 pub type Encounter {
   pub readonly combatants: IdMap<Combatant> = IdMap.new(),
   pub readonly order: List<Id<Combatant>> = [],
+  pub readonly effects: IdMap<Effect> = IdMap.new(),
   // This is 0 until the fight starts.
   pub readonly round: Size = 0,
   // Whose turn it is, or none between turns.
@@ -28,6 +32,67 @@ pub type Encounter {
   // The order lists everyone who is in the encounter, and nobody else.
   claim every id: Id<Combatant> { @order.has(id) == @combatants.has(id) }
   claim if @acting is some(id) { @combatants.has(id) }
+
+  // A turn that has begun has also ended, unless it's under way.
+  claim every id: Id<Combatant> {
+    if @combatants.get(id) is some(combatant) {
+      combatant.turns_begun == combatant.turns_ended + Int(@acting == id)
+    }
+  }
+
+  // Every effect's caster and target are present, and no effect outstays its time.
+  claim every id: Id<Effect> {
+    if @effects.get(id) is some(effect) {
+      @combatants.has(effect.caster)
+        and @combatants.has(effect.target)
+        and effect.caster_turns <= @combatants.at(effect.caster).turns_begun
+        and not effect.has_run_out(@combatants)
+    }
+  }
+
+  claim every method { counts_turns(old self, self) }
+  claim every method { never_alters_an_effect(old self, self) }
+  claim every method { ends_as_casters_turn_begins(old self, self) }
+  claim every method { ends_nothing_early(old self, self) }
+
+spec fn begins_turn(before: Encounter, after: Encounter, id: Id<Combatant>) -> Bool {
+  before.acting != id and after.acting == id
+}
+
+// `turns_begun` goes up by one when a combatant's turn begins, and at no other time.
+spec fn counts_turns(before: Encounter, after: Encounter) -> Bool {
+  every id: Id<Combatant> {
+    if before.combatants.get(id) is some(was) and after.combatants.get(id) is some(now) {
+      now.turns_begun == was.turns_begun + Int(begins_turn(before, after, id))
+    }
+  }
+}
+
+spec fn never_alters_an_effect(before: Encounter, after: Encounter) -> Bool {
+  every id: Id<Effect> {
+    if before.effects.get(id) is some(was) and after.effects.get(id) is some(now) { now == was }
+  }
+}
+
+// An effect that lasts until the start of its caster's next turn ends if that turn begins, and
+// stays if it doesn't.
+spec fn ends_as_casters_turn_begins(before: Encounter, after: Encounter) -> Bool {
+  every id: Id<Effect> {
+    if before.effects.get(id) is some(effect) and effect.lasts is :until_start(:caster) {
+      after.effects.has(id) == not begins_turn(before, after, effect.caster)
+    }
+  }
+}
+
+// No effect ends before its caster has begun a later turn than the one in which it was applied.
+spec fn ends_nothing_early(before: Encounter, after: Encounter) -> Bool {
+  every id: Id<Effect> {
+    if before.effects.get(id) is some(effect) and not after.effects.has(id) {
+      after.combatants.get(effect.caster) is some(caster)
+        and caster.turns_begun > effect.caster_turns
+    }
+  }
+}
 
 pub fn Encounter.new() -> Encounter { Encounter {} }
 
@@ -61,14 +126,54 @@ pub fn Encounter.add(edit self, name: Str, initiative: Int) -> Id<Combatant> {
 
 // Begins the turn of whoever is up next.
 pub fn Encounter.begin_turn(edit self) {
+  claim succeeds == (old @acting is none and not @order.is_empty())
+  claim if succeeds { @acting is not none and @acting == (old self).up_next() }
+
   if @acting is not none { fail Refusal.turn_under_way }
   id = @up_next() else fail Refusal.nobody_here
   if @is_round_over() { @round += 1 }
-  @combatants.at(id).last_round = @round
+  edit combatant = @combatants.at(id)
+  combatant.last_round = @round
+  combatant.turns_begun += 1
   @acting = id
+  drop_expired(edit @effects, @combatants)
 }
 
 pub fn Encounter.end_turn(edit self) {
-  if @acting is none { fail Refusal.between_turns }
+  claim succeeds == (old @acting is not none) and @acting is none
+
+  id = @acting else fail Refusal.between_turns
+  @combatants.at(id).turns_ended += 1
   @acting = none
+  drop_expired(edit @effects, @combatants)
+}
+
+fn drop_expired(edit effects: IdMap<Effect>, combatants: IdMap<Combatant>) {
+  effects.retain((_, effect) => not effect.has_run_out(combatants))
+}
+
+// Anyone can apply an effect at any time, since a reaction is cast in someone else's turn.
+pub fn Encounter.apply(
+  edit self,
+  name: Str,
+  caster: Id<Combatant>,
+  target: Id<Combatant>,
+  lasts: Lasts,
+) -> Id<Effect> {
+  require @combatants.has(caster) and @combatants.has(target)
+  claim not (old @effects).has(result)
+  claim @effects.get(result) is some(effect)
+    and effect.caster == caster
+    and effect.target == target
+    and effect.lasts == lasts
+    and effect.caster_turns == @combatants.at(caster).turns_begun
+
+  @effects.add(Effect {
+    name,
+    caster,
+    target,
+    lasts,
+    caster_turns: @combatants.at(caster).turns_begun,
+    target_turns: @combatants.at(target).turns_begun,
+  })
 }

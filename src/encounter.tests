@@ -51,3 +51,66 @@ test "a turn needs a combatant, and can't begin or end twice" {
   fight.begin_turn()
   expect fight.begin_turn() fails :turn_under_way
 }
+
+test "an effect ends as its caster's next turn begins, and not when the turn before it ends" {
+  var (fight, al, bo, _) = trio()
+  fight.begin_turn()
+  frost = fight.apply("Ray of Frost", al, bo, :until_start(:caster))
+  fight.end_turn()
+  expect fight.play(2) == "Bo1 Cy1" and fight.effects.has(frost)
+  fight.begin_turn()
+  expect not fight.effects.has(frost)
+}
+
+test "a reaction ends at its caster's next turn, even in the same round" {
+  var (fight, _, bo, _) = trio()
+  fight.begin_turn()
+  shield = fight.apply("Shield", bo, bo, :until_start(:caster))
+  fight.end_turn()
+  expect fight.effects.has(shield)
+  fight.begin_turn()
+  expect not fight.effects.has(shield)
+}
+
+test "the end of the next turn isn't the end of this one" {
+  var (fight, al, bo, _) = trio()
+  fight.begin_turn()
+  bolt = fight.apply("Guiding Bolt", al, bo, :until_end(:caster))
+  fight.end_turn()
+  _ = fight.play(2)
+  fight.begin_turn()
+  expect fight.effects.has(bolt)
+  fight.end_turn()
+  expect not fight.effects.has(bolt)
+}
+
+test "rounds are counted in the caster's turns" {
+  var (fight, al, bo, _) = trio()
+  _ = fight.play(1)
+  bless = fight.apply("Bless", al, bo, :rounds(2))
+  forever = fight.apply("Curse", al, bo, each(Lasts.until_ended, Lasts.rounds(Int.max_value())))
+  expect fight.play(5) == "Bo1 Cy1 Al2 Bo2 Cy2" and fight.effects.has(bless)
+  fight.begin_turn()
+  expect not fight.effects.has(bless) and fight.effects.has(forever)
+}
+
+test "an effect that's timed by its target is held until its caster has begun a turn" {
+  var (fight, al, bo, _) = trio()
+  _ = fight.play(1)
+  mockery =
+    fight.apply("Mockery", al, bo, each(Lasts.until_start(:target), Lasts.until_end(:target)))
+  expect fight.play(2) == "Bo1 Cy1" and fight.effects.at(mockery).is_time_up(fight.combatants)
+  fight.begin_turn()
+  expect not fight.effects.has(mockery)
+}
+
+test "an effect that's timed by its target ends on time if its caster goes first" {
+  var (fight, al, bo, _) = trio()
+  grasp = fight.apply("Grasp", al, bo, :until_start(:target))
+  mockery = fight.apply("Mockery", al, bo, :until_end(:target))
+  expect fight.play(1) == "Al1" and fight.effects.size() == 2
+  fight.begin_turn()
+  expect not fight.effects.has(grasp) and fight.effects.has(mockery)
+  fight.end_turn()
+  expect not fight.effects.has(mockery)
+}
