@@ -1,0 +1,45 @@
+// The conditions and spells that the tracker knows, and finding things by a few letters.
+import unicode
+import extra/fuzzy
+import ./effect { Lasts }
+
+// `lasts` is only the duration that's offered first.
+pub data Entry { name: Text, lasts: Lasts }
+
+const usual: Lasts = :until_start(:caster)
+
+fn group(lasts: Lasts, names: Str) -> List<Entry> {
+  names.split(',').map(name => Entry { name: name.trim(), lasts })
+}
+
+const entries: List<Entry> = [
+  group(usual, "Blinded, Charmed, Deafened, Frightened, Incapacitated, Invisible, Paralyzed"),
+  group(usual, "Poisoned, Restrained, Stunned, Dodging, Helped, Reckless Attack"),
+  group(usual, "Absorb Elements, Chill Touch, Ray of Frost, Shield"),
+  group(:until_end(:caster), "Blade Ward, Color Spray, Guiding Bolt, Ray of Sickness"),
+  group(:until_end(:caster), "Stunning Strike, True Strike"),
+  group(:until_start(:target), "Shocking Grasp"),
+  group(:until_end(:target), "Command, Vicious Mockery"),
+  group(:rounds(10), "Bane, Banishment, Bless, Blur, Confusion, Entangle, Faerie Fire, Fear"),
+  group(:rounds(10), "Greater Invisibility, Haste, Heroism, Hideous Laughter, Hold Monster"),
+  group(:rounds(10), "Hold Person, Hypnotic Pattern, Mirror Image, Rage, Sanctuary, Sleep, Slow"),
+  group(:rounds(100), "Fly, Shield of Faith, Silence, Spirit Guardians"),
+  group(:until_ended, "Exhaustion, Grappled, Petrified, Prone, Unconscious"),
+  group(:until_ended, "Barkskin, Hex, Hunter's Mark, Invisibility, Mage Armor, Polymorph, Web"),
+]
+  .flat_map(some_entries => some_entries)
+  .sorted_by(entry => entry.name[..])
+
+// Returns the positions of the names that match, the best first. Case never matters.
+pub fn matches(typed: Str, names: [Text]) -> List<Size> {
+  fuzzy.query(unicode.lower(typed)).best_match_indexes(names, names.size)
+}
+
+// What was typed comes last, as an effect of that name, so that any game's effects can be used.
+pub fn effects_matching(typed: Str) -> List<Entry> {
+  name = unicode.trim(typed)
+  var found = matches(name, entries.map(entry => entry.name)).map(at => entries[at])
+  is_known = found.any(entry => unicode.name_key(entry.name) == unicode.name_key(name))
+  if not name.is_empty() and not is_known { found.push(Entry { name, lasts: usual }) }
+  found
+}
