@@ -1,11 +1,19 @@
 // The state of the interface, and what the game master can do to it.
 import idmap { Id }
 import unicode
+import ./effect { Lasts }
 import ./encounter { Combatant, Encounter, Refusal }
 import ./news { Announcement }
 
+// An effect that's being applied. Its caster and duration are suggestions until they're chosen.
+pub data Draft { name: Text, caster: Id<Combatant>, target: Id<Combatant>, lasts: Lasts }
+
 // The question that's on the screen.
-pub type Dialog = adding
+pub type Dialog =
+  | adding
+  | choosing_effect(target: Id<Combatant>)
+  | choosing_caster(Draft)
+  | choosing_duration(Draft)
 
 pub data App {
   fight: Encounter = Encounter.new(),
@@ -18,6 +26,8 @@ pub data App {
   dialog: Dialog? = none,
   // What has been typed in the dialog.
   typed: Text = "",
+  // The highlighted row of the dialog's list.
+  choice: Size = 0,
   // Why the last key did nothing.
   warning: Text = "",
 }
@@ -26,6 +36,7 @@ pub fn App.selected_combatant(self) -> Id<Combatant>? { @fight.order.get(@select
 
 pub fn App.open(edit self, take dialog: Dialog) {
   @dialog = dialog
+  @choice = 0
   @typed.clear()
 }
 
@@ -36,10 +47,7 @@ fn App.perform(edit self, change: fn(edit Encounter) -> Text fails Refusal) {
   var fight = copy @fight
   headline = change(edit fight) catch refusal { return @warning.add(refusal.message) }
 
-  var lines = List<Announcement>()
-  if fight.round != @fight.round { lines.push(news.new_round(fight.round)) }
-  lines.push(news.action(headline))
-
+  lines = news.of_change(@fight, fight, headline)
   @fight = fight
   @fresh_lines = lines.size
   @log.edit_value(log => log.extend(lines))
@@ -61,6 +69,16 @@ pub fn App.advance(edit self) {
 
 fn acting_name(fight: Encounter) -> Str {
   fight.name_of(fight.acting else panic("a turn is under way"))
+}
+
+pub fn App.apply(edit self, draft: Draft) {
+  @close_dialog()
+  @perform((edit fight) => {
+    _ = fight.apply(draft.name, draft.caster, draft.target, draft.lasts)
+    caster = fight.name_of(draft.caster)
+    target = fight.name_of(draft.target)
+    "{caster} puts {draft.name} on {target}, {news.duration(draft.lasts, caster, target)}."
+  })
 }
 
 // Adds the combatant that was typed, as in "Goblin 12". The dialog stays open for the next one,

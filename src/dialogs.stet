@@ -1,12 +1,32 @@
 // The questions that open over the main screen.
+import idmap { Id }
 import extra/term_ui as ui
 import extra/tui { Run, Style }
-import ./app { App }
+import ./app { App, Draft }
+import ./catalog
+import ./effect { Lasts, Rounds }
+import ./encounter { Combatant }
+import ./news
+
+// A row of a picker.
+data Choice { name: Text, detail: Text = "" }
+
+const common_durations: List<Lasts> = [
+  :until_start(:caster),
+  :until_end(:caster),
+  :until_start(:target),
+  :until_end(:target),
+  :rounds(10),
+  :until_ended,
+]
 
 pub fn show(edit app: App) {
   dialog = app.dialog else return
   match dialog {
     :adding => add_combatants(edit app)
+    :choosing_effect(target) => choose_effect(edit app, target)
+    :choosing_caster(draft) => choose_caster(edit app, draft)
+    :choosing_duration(draft) => choose_duration(edit app, draft)
   }
 }
 
@@ -32,4 +52,94 @@ fn add_combatants(edit app: App) {
     if not app.warning.is_empty() { warning(app) }
     ui.styled_text(hints([("Enter", "add"), ("Esc", "done")]))
   })
+}
+
+// An input above a list of what matches it. Returns the highlighted row's position at Enter.
+fn pick(edit app: App, title: Str, placeholder: Str, choices: [Choice]) -> Size? {
+  var picked: Size? = none
+  ui.dialog(title, title, width: :fixed(70), () => {
+    is_submitted = ui.text_input("search", edit app.typed, placeholder: placeholder)
+    if ui.has_changed("typed", app.typed) { app.choice = 0 }
+    ui.separator()
+    app.choice = ui.list(
+      "choices",
+      choices.size,
+      app.choice,
+      takes_focus: false,
+      height: :fixed(8),
+      at => {
+        choice = choices[at]
+        ui.row(gap: 2, () => {
+          ui.label(choice.name, width: :fill)
+          ui.label(choice.detail, style: Style { dim: true })
+        })
+      },
+    )
+
+    if is_submitted and app.choice < choices.size { picked = app.choice }
+    if ui.is_pressed(:escape) { app.close_dialog() }
+    ui.styled_text(hints([("↑↓", "highlight"), ("Enter", "choose"), ("Esc", "cancel")]))
+  })
+
+  picked
+}
+
+fn choose_effect(edit app: App, target: Id<Combatant>) {
+  entries = catalog.effects_matching(app.typed)
+  choices = entries.map(entry => Choice {
+    name: entry.name,
+    detail: news.duration(entry.lasts, "the caster", "the target"),
+  })
+
+  title = "Apply to {app.fight.name_of(target)}"
+  at = pick(edit app, title, "a few letters of a condition or a spell", choices) else return
+  caster = app.fight.acting else target
+  app.open(:choosing_caster(Draft {
+    name: entries[at].name,
+    caster,
+    target,
+    lasts: entries[at].lasts,
+  }))
+}
+
+fn choose_caster(edit app: App, draft: Draft) {
+  var casters = app.fight.order.filter(id => id != draft.caster)
+  casters.insert(0, draft.caster)
+  names = casters.map(id => "{app.fight.name_of(id)}")
+  found = catalog.matches(app.typed, names)
+  choices = found.map(at => Choice { name: names[at] })
+  title = "Who casts {draft.name} on {app.fight.name_of(draft.target)}?"
+  at = pick(edit app, title, "a few letters of a name", choices) else return
+  app.open(:choosing_duration(Draft { ..draft, caster: casters[found[at]] }))
+}
+
+fn choose_duration(edit app: App, draft: Draft) {
+  durations = durations_matching(app, draft)
+  choices = durations.map(lasts => Choice { name: wording(app, draft, lasts) })
+  title = "How long does {draft.name} last?"
+  at = pick(edit app, title, "a few letters, or a number of rounds", choices) else return
+  app.apply(Draft { ..draft, lasts: durations[at] })
+}
+
+fn durations_matching(app: App, draft: Draft) -> List<Lasts> {
+  if app.typed.trim().to_int() is some(number) {
+    return if Rounds.of(number) is some(rounds) { [:rounds(rounds)] } else { [] }
+  }
+
+  var durations = common_durations.filter(lasts => lasts != draft.lasts)
+  durations.insert(0, draft.lasts)
+
+  // For an effect on its own caster, two durations can read the same, and then they are the same.
+  var wordings = List<Text>(), distinct = List<Lasts>()
+  for lasts in durations {
+    if wordings.has(wording(app, draft, lasts)) { continue }
+    wordings.push(wording(app, draft, lasts))
+    distinct.push(lasts)
+  }
+
+  catalog.matches(app.typed, wordings).map(at => distinct[at])
+}
+
+fn wording(app: App, draft: Draft, lasts: Lasts) -> Text {
+  news.duration(lasts, app.fight.name_of(draft.caster), app.fight.name_of(draft.target))
 }

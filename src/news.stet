@@ -1,11 +1,74 @@
-// What the tracker announces.
+// What the tracker announces, and how it words effects.
+import idmap { Id }
+import ./effect { Effect, Lasts }
+import ./encounter { Encounter }
 
-pub type Kind = round | action
+pub type Kind = round | action | ending | holding
 
 pub data Announcement { kind: Kind, text: Text }
 
-pub fn action(take text: Text) -> Announcement { Announcement { kind: :action, text } }
+// Endings are found by comparing the fight before and after a change, so that no kind of change can
+// end an effect in silence.
+pub fn of_change(before: Encounter, after: Encounter, headline: Str) -> List<Announcement> {
+  var lines = List<Announcement>()
+  if after.round != before.round {
+    lines.push(Announcement { kind: :round, text: "Round {after.round}" })
+  }
 
-pub fn new_round(round: Size) -> Announcement {
-  Announcement { kind: :round, text: "Round {round}" }
+  lines.push(Announcement { kind: :action, text: headline })
+  for id in ended(before, after) {
+    lines.push(Announcement { kind: :ending, text: "{title(before, before.effects.at(id))} ends." })
+  }
+
+  for id in after.effects.ids() {
+    if is_held(after, id) and not is_held(before, id) {
+      effect = after.effects.at(id)
+      text = "Time is up for {title(after, effect)}, but it's {time_left(after, effect)}."
+      lines.push(Announcement { kind: :holding, text })
+    }
+  }
+
+  lines
+}
+
+fn ended(before: Encounter, after: Encounter) -> List<Id<Effect>> {
+  claim every id: Id<Effect> {
+    result.has(id) == (before.effects.has(id) and not after.effects.has(id))
+  }
+
+  before.effects.ids().filter(id => not after.effects.has(id))
+}
+
+fn is_held(fight: Encounter, id: Id<Effect>) -> Bool {
+  fight.effects.get(id) is some(effect) and effect.is_time_up(fight.combatants)
+}
+
+pub fn title(fight: Encounter, effect: Effect) -> Text {
+  "{fight.name_of(effect.caster)}'s {effect.name} on {fight.name_of(effect.target)}"
+}
+
+pub fn duration(lasts: Lasts, caster: Str, target: Str) -> Text {
+  match lasts {
+    :until_start(:caster) => "until the start of {caster}'s next turn"
+    :until_start(:target) => "until the start of {target}'s next turn"
+    :until_end(:caster) => "until the end of {caster}'s next turn"
+    :until_end(:target) => "until the end of {target}'s next turn"
+    :rounds(rounds) => "for {rounds.with_noun("round", "rounds")}"
+    :until_ended => "until it's ended by hand"
+  }
+}
+
+// The duration as it stands now, since "next turn" becomes "this turn" and rounds count down.
+pub fn time_left(fight: Encounter, effect: Effect) -> Text {
+  caster = fight.combatants.at(effect.caster)
+  target = fight.combatants.at(effect.target)
+  if effect.is_time_up(fight.combatants) { return "held until {caster.name}'s turn" }
+  caster_turns = caster.turns_begun - effect.caster_turns
+  match effect.lasts {
+    :until_end(:caster) if caster_turns > 0 => "until the end of this turn"
+    :until_end(:target) if target.turns_begun > effect.target_turns => "until the end of this turn"
+    :rounds(rounds) if rounds - caster_turns > 1 => "for {rounds - caster_turns} more rounds"
+    :rounds(_) => duration(:until_start(:caster), caster.name, target.name)
+    else => duration(effect.lasts, caster.name, target.name)
+  }
 }

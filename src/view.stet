@@ -33,12 +33,16 @@ fn handle_keys(edit app: App) {
   if ui.is_pressed(:char(' ')) { app.advance() }
   if ui.is_pressed(:char('n')) { app.open(:adding) }
   if ui.is_pressed(:char('q')) { ui.quit() }
+
+  selected = app.selected_combatant() else return
+  if ui.is_pressed(:char('a')) { app.open(:choosing_effect(selected)) }
 }
 
 fn key_help(app: App) {
   advance = if app.fight.acting is none { "begin turn" } else { "end turn" }
   ui.styled_text(dialogs.hints([
     ("Space", advance),
+    ("a", "apply"),
     ("n", "new"),
     ("[ ]", "scroll"),
     ("q", "quit"),
@@ -104,6 +108,8 @@ fn log_panel(app: App, screen_rows: Size) {
 }
 
 table color_of(kind: news.Kind) -> tui.Color {
-  :round  => :cyan
-  :action => :usual
+  :round   => :cyan
+  :action  => :usual
+  :ending  => :yellow
+  :holding => :magenta
 }

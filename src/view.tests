@@ -75,3 +75,57 @@ test "the log scrolls back, and returns to its end when there's news" {
   table.press(" ")
   expect table.screen.contains("Cleric's turn ends.")
 }
+
+const up = "\x1b[A"
+const down = "\x1b[B"
+
+// Each active effect, in the words that are used for it.
+fn Table.effects(self) -> List<Text> {
+  fight = @app.fight
+  fight.effects.values.map(effect => "{news.title(fight, effect)} {news.time_left(fight, effect)}")
+}
+
+test "a few letters apply a spell, which is announced again as it ends" {
+  var table = after("{party} {down}arof\r\r\r")
+  expect table.news() == ["Wizard puts Ray of Frost on Orc, until the start of Wizard's next turn."]
+  table.press("     ")
+  expect table.news() == ["Cleric's turn ends."]
+  table.press(" ")
+  expect table.news() == ["Round 2", "Wizard's turn begins.", "Wizard's Ray of Frost on Orc ends."]
+  expect table.screen.contains("Wizard's Ray of Frost on Orc ends.")
+}
+
+test "the caster and the duration are picked by letters or by arrows" {
+  table = after("{party} astunned\r{each("cl", "{down}{down}")}\r{each("end cl", down)}\r")
+  expect table.effects() == ["Cleric's Stunned on Wizard until the end of Cleric's next turn"]
+}
+
+test "typing goes back to the best match" {
+  expect after("{party}a{down}{down}bl\r").screen.contains("Who casts Blur on Wizard?")
+}
+
+test "a number is a duration in rounds, which count down" {
+  var table = after("{party} abless\r\r3\r")
+  expect table.effects() == ["Wizard's Bless on Wizard for 3 more rounds"]
+  table.press("      ")
+  expect table.effects() == ["Wizard's Bless on Wizard for 2 more rounds"]
+  table.press("      ")
+  expect table.effects() == ["Wizard's Bless on Wizard until the start of Wizard's next turn"]
+}
+
+test "nothing is applied without a caster and a duration, or after Esc" {
+  keys = each("\rzzz\r\r\r", "\r\r0\r", "\r\r-1\r", "{escape}", "\r{escape}", "\r\r{escape}")
+  expect after("{party}abless{keys}").effects().is_empty()
+}
+
+test "an effect that's held past its time is announced once as that, and again as it ends" {
+  var table = after("{party} {down}avic\r\r\r  ")
+  expect table.effects() == ["Wizard's Vicious Mockery on Orc until the end of this turn"]
+  table.press(" ")
+  expect table.news().last()
+    == "Time is up for Wizard's Vicious Mockery on Orc, but it's held until Wizard's turn."
+  table.press(" ")
+  expect table.news() == ["Cleric's turn begins."]
+  table.press("  ")
+  expect table.news().last() == "Wizard's Vicious Mockery on Orc ends."
+}
