@@ -102,6 +102,20 @@ pub fn Encounter.place_of(self, id: Id<Combatant>) -> Size {
   @order.find(id) else panic("the order lists every combatant")
 }
 
+// These are sorted by name, since the order in `effects` changes as others end.
+pub fn Encounter.effects_on(self, target: Id<Combatant>) -> List<Id<Effect>> {
+  @by_name(@effects.ids().filter(id => @effects.at(id).target == target))
+}
+
+pub fn Encounter.effects_on_others(self, caster: Id<Combatant>) -> List<Id<Effect>> {
+  cast = @effects.ids().filter(id => @effects.at(id).caster == caster)
+  @by_name(cast.filter(id => @effects.at(id).target != caster))
+}
+
+fn Encounter.by_name(self, ids: [Id<Effect>]) -> List<Id<Effect>> {
+  ids.sorted_by(id => (@effects.at(id).name[..], id.number()))
+}
+
 pub fn Encounter.has_gone(self, id: Id<Combatant>) -> Bool {
   @combatants.at(id).last_round >= @round
 }

@@ -4,10 +4,12 @@ import extra/term_ui as ui
 import extra/tui { Run, Style }
 import ./app { App }
 import ./dialogs
+import ./effect { Effect }
 import ./encounter { Combatant, Encounter }
 import ./news
 
 const dim = Style { dim: true }
+const effect_style = Style { color: :yellow }
 const usual_log_rows = 4
 
 // This runs again after every key, so it changes the state only inside handlers.
@@ -20,7 +22,11 @@ pub fn show(edit app: App) {
 
   ui.with_size((_, rows) => {
     status_line(app)
-    order_panel(edit app)
+    ui.row(height: :fill, () => {
+      order_panel(edit app)
+      details_panel(app)
+    })
+
     log_panel(app, rows)
     key_help(app)
   })
@@ -63,7 +69,7 @@ fn status(fight: Encounter) -> Text {
 }
 
 fn order_panel(edit app: App) {
-  ui.panel("Initiative", height: :fill, () => {
+  ui.panel("Initiative", width: :fill, height: :fill, () => {
     if app.fight.order.is_empty() { return ui.text("Press n to add combatants.", style: dim) }
     app.selected = ui.list("order", app.fight.order.size, app.selected, place => {
       combatant_row(app.fight, app.fight.order[place])
@@ -75,13 +81,42 @@ fn combatant_row(fight: Encounter, id: Id<Combatant>) {
   combatant = fight.combatants.at(id)
   (mark, style) = turn_mark(fight, id)
   initiative = "{combatant.initiative}".pad_start(2)
-  ui.styled_text([Run { text: "{mark} {initiative} {combatant.name}", style }])
+  effects = fight.effects_on(id).map(effect => fight.effects.at(effect).name)
+  ui.row(gap: 2, () => {
+    ui.label("{mark} {initiative} {combatant.name}", style: style, width: :at_most(24))
+    ui.text(effects.join(", "), style: effect_style, width: :fill)
+  })
 }
 
 fn turn_mark(fight: Encounter, id: Id<Combatant>) -> (Char, Style) {
   if fight.acting == id { return ('▶', Style { color: :green, bold: true }) }
   if fight.acting is none and fight.up_next() == id { return ('▷', Style { color: :green }) }
   (' ', if fight.round > 0 and fight.has_gone(id) { dim } else { Style {} })
+}
+
+// The effects on the selected combatant, and those that it sustains on others.
+fn details_panel(app: App) {
+  fight = app.fight
+  selected = app.selected_combatant() else return
+  suffered = fight.effects_on(selected)
+  sustained = fight.effects_on_others(selected)
+  ui.panel(fight.name_of(selected), width: :percent(50), height: :fill, () => {
+    if suffered.is_empty() and sustained.is_empty() { ui.text("No effects.", style: dim) }
+    for id in suffered {
+      effect = fight.effects.at(id)
+      effect_details(fight, effect, "from {fight.name_of(effect.caster)}", effect_style)
+    }
+
+    for id in sustained {
+      effect = fight.effects.at(id)
+      effect_details(fight, effect, "on {fight.name_of(effect.target)}", Style { color: :cyan })
+    }
+  })
+}
+
+fn effect_details(fight: Encounter, effect: Effect, link: Str, style: Style) {
+  ui.styled_text([Run { text: effect.name, style }, Run { text: " {link}" }])
+  ui.text(news.time_left(fight, effect), style: dim)
 }
 
 // The panel grows, up to half of the screen, to show all that the latest change announced.

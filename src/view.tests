@@ -129,3 +129,14 @@ test "an effect that's held past its time is announced once as that, and again a
   table.press("  ")
   expect table.news().last() == "Wizard's Vicious Mockery on Orc ends."
 }
+
+test "the order shows what's on everyone, and the side shows the selected one's effects in full" {
+  var table = after("{party} {down}arof\r\r\raprone\rcl\r\r")
+  expect table.screen.contains("12 Orc  Prone, Ray of Frost")
+  expect table.screen.contains("Prone from Cleric")
+    and table.screen.contains("│until it's ended by hand")
+  table.press(up)
+  expect table.screen.contains("│Ray of Frost on Orc")
+  expect table.screen.contains("│until the start of Wizard's next turn")
+  expect not table.screen.contains("Prone from Cleric")
+}
