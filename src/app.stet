@@ -48,6 +48,9 @@ fn App.perform(edit self, change: fn(edit Encounter) -> Text fails Refusal) {
   headline = change(edit fight) catch refusal { return @warning.add(refusal.message) }
 
   lines = news.of_change(@fight, fight, headline)
+
+  // The highlight stays on the same combatant, wherever that now is.
+  if @selected_combatant() is some(id) { @selected = fight.place_of(id) }
   @fight = fight
   @fresh_lines = lines.size
   @log.edit_value(log => log.extend(lines))
@@ -64,6 +67,20 @@ pub fn App.advance(edit self) {
       fight.begin_turn()
       "{acting_name(fight)}'s turn begins."
     }
+  })
+}
+
+pub fn App.delay(edit self) {
+  @perform((edit fight) => {
+    id = fight.delay()
+    "{fight.name_of(id)} delays."
+  })
+}
+
+pub fn App.step_in(edit self, id: Id<Combatant>) {
+  @perform((edit fight) => {
+    fight.step_in(id)
+    "{fight.name_of(id)} steps in, and the delayed turn begins."
   })
 }
 

@@ -5,6 +5,8 @@
 import idmap { Id, IdMap }
 import ./effect { Effect, Lasts }
 
+pub type Stance = normal | delaying
+
 pub data Combatant {
   name: Text,
   initiative: Int,
@@ -12,12 +14,16 @@ pub data Combatant {
   last_round: Size,
   turns_begun: Size = 0,
   turns_ended: Size = 0,
+  // It goes back to normal when the combatant's next turn begins.
+  stance: Stance = :normal,
 }
 
-pub table Refusal | message: Str {
-  nobody_here     | "Add a combatant first."
-  turn_under_way  | "A turn is under way. End it first."
-  between_turns   | "Nobody's turn is under way."
+pub table Refusal   | message: Str {
+  nobody_here       | "Add a combatant first."
+  turn_under_way    | "A turn is under way. End it first."
+  between_turns     | "Nobody's turn is under way."
+  too_late_to_delay | "This turn has begun, so it's too late to delay it."
+  not_delaying      | "Select a combatant who is delaying."
 }
 
 pub type Encounter {
@@ -146,9 +152,54 @@ pub fn Encounter.begin_turn(edit self) {
   if @acting is not none { fail Refusal.turn_under_way }
   id = @up_next() else fail Refusal.nobody_here
   if @is_round_over() { @round += 1 }
+  @give_turn(id)
+}
+
+// Whoever is up next puts off its turn, which doesn't begin. It may step in between later turns,
+// until its place comes round again.
+pub fn Encounter.delay(edit self) -> Id<Combatant> {
+  claim identical(@effects, old @effects)
+
+  if @acting is not none { fail Refusal.too_late_to_delay }
+  id = @up_next() else fail Refusal.nobody_here
+  if @is_round_over() { @round += 1 }
+  edit combatant = @combatants.at(id)
+  combatant.last_round = @round
+  combatant.stance = :delaying
+  id
+}
+
+// A combatant who is delaying takes its turn now, and keeps this place in later rounds.
+pub fn Encounter.step_in(edit self, id: Id<Combatant>) {
+  require @combatants.has(id)
+  claim succeeds == (old @acting is none and (old @combatants).at(id).stance is :delaying)
+  claim if succeeds { @acting == id }
+
+  if @combatants.at(id).stance is not :delaying { fail Refusal.not_delaying }
+  if @acting is not none { fail Refusal.turn_under_way }
+  gap = @order.find_where(other => not @has_gone(other)) else @order.size
+  @move_to(id, if @place_of(id) < gap { gap - 1 } else { gap })
+  @give_turn(id)
+}
+
+// The combatant takes the initiative of the last one that it passes, so that the numbers still go
+// down the order, and tell where a newcomer belongs.
+fn Encounter.move_to(edit self, id: Id<Combatant>, place: Size) {
+  require @combatants.has(id) and place < @order.size
+
+  initiative = @combatants.at(@order[place]).initiative
+  @combatants.at(id).initiative = initiative
+  _ = @order.remove(@place_of(id))
+  @order.insert(place, id)
+}
+
+fn Encounter.give_turn(edit self, id: Id<Combatant>) {
+  require @combatants.has(id) and @acting is none
+
   edit combatant = @combatants.at(id)
   combatant.last_round = @round
   combatant.turns_begun += 1
+  combatant.stance = :normal
   @acting = id
   drop_expired(edit @effects, @combatants)
 }

@@ -114,3 +114,58 @@ test "an effect that's timed by its target ends on time if its caster goes first
   fight.end_turn()
   expect not fight.effects.has(mockery)
 }
+
+test "a caster who delays keeps its effect until it steps in" {
+  var (fight, al, bo, _) = trio()
+  _ = fight.play(3)
+  frost = fight.apply("Ray of Frost", al, bo, :until_start(:caster))
+  expect fight.delay() == al
+  expect fight.play(1) == "Bo2" and fight.effects.has(frost)
+  fight.step_in(al)
+  expect not fight.effects.has(frost) and fight.names() == "Bo Al Cy"
+  fight.end_turn()
+  expect fight.play(4) == "Cy2 Bo3 Al3 Cy3"
+}
+
+test "a delay that's never taken up lasts until the combatant's place comes round" {
+  var (fight, al, bo, _) = trio()
+  frost = fight.apply("Ray of Frost", al, bo, :until_start(:caster))
+  _ = fight.delay()
+  expect fight.play(2) == "Bo1 Cy1" and fight.effects.has(frost)
+  expect fight.play(1) == "Al2" and not fight.effects.has(frost)
+  expect fight.step_in(al) fails :not_delaying
+}
+
+test "stepping in after the last turn still belongs to that round" {
+  var (fight, al, _, _) = trio()
+  _ = fight.delay()
+  _ = fight.play(2)
+  fight.step_in(al)
+  expect fight.round == 1
+  fight.end_turn()
+  expect fight.play(3) == "Bo2 Cy2 Al2"
+}
+
+test "stepping in early in the next round uses up that round's turn" {
+  var (fight, _, _, cy) = trio()
+  _ = fight.play(2)
+  _ = fight.delay()
+  expect fight.play(1) == "Al2"
+  fight.step_in(cy)
+  fight.end_turn()
+  expect fight.play(4) == "Bo2 Al3 Cy3 Bo3"
+}
+
+test "everyone can delay at once" {
+  var (fight, _, _, _) = trio()
+  for _ in 0..3 { _ = fight.delay() }
+  expect fight.play(3) == "Al2 Bo2 Cy2"
+}
+
+test "nobody delays or steps in during a turn" {
+  var (fight, al, _, _) = trio()
+  _ = fight.delay()
+  fight.begin_turn()
+  expect fight.delay() fails :too_late_to_delay
+  expect fight.step_in(al) fails :turn_under_way
+}

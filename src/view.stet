@@ -37,11 +37,13 @@ pub fn show(edit app: App) {
 
 fn handle_keys(edit app: App) {
   if ui.is_pressed(:char(' ')) { app.advance() }
+  if ui.is_pressed(:char('d')) { app.delay() }
   if ui.is_pressed(:char('n')) { app.open(:adding) }
   if ui.is_pressed(:char('q')) { ui.quit() }
 
   selected = app.selected_combatant() else return
   if ui.is_pressed(:char('a')) { app.open(:choosing_effect(selected)) }
+  if ui.is_pressed(:char('s')) { app.step_in(selected) }
 }
 
 fn key_help(app: App) {
@@ -49,6 +51,8 @@ fn key_help(app: App) {
   ui.styled_text(dialogs.hints([
     ("Space", advance),
     ("a", "apply"),
+    ("d", "delay"),
+    ("s", "step in"),
     ("n", "new"),
     ("[ ]", "scroll"),
     ("q", "quit"),
@@ -84,6 +88,10 @@ fn combatant_row(fight: Encounter, id: Id<Combatant>) {
   effects = fight.effects_on(id).map(effect => fight.effects.at(effect).name)
   ui.row(gap: 2, () => {
     ui.label("{mark} {initiative} {combatant.name}", style: style, width: :at_most(24))
+    if combatant.stance is not :normal {
+      ui.label(combatant.stance.name, style: Style { color: :magenta })
+    }
+
     ui.text(effects.join(", "), style: effect_style, width: :fill)
   })
 }

@@ -140,3 +140,13 @@ test "the order shows what's on everyone, and the side shows the selected one's 
   expect table.screen.contains("│until the start of Wizard's next turn")
   expect not table.screen.contains("Prone from Cleric")
 }
+
+test "d delays whoever is up, and s has the selected combatant step in" {
+  var table = after("{party} ashield\r\r\r     d")
+  expect table.news() == ["Round 2", "Wizard delays."]
+  expect table.screen.contains("18 Wizard  delaying  Shield")
+  table.press("  s")
+  expect table.news()
+    == ["Wizard steps in, and the delayed turn begins.", "Wizard's Shield on Wizard ends."]
+  expect table.names() == "Orc, Wizard, Cleric" and table.app.selected == 1
+}
