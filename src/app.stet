@@ -2,7 +2,7 @@
 import idmap { Id }
 import unicode
 import ./effect { Lasts }
-import ./encounter { Combatant, Encounter, Refusal }
+import ./encounter { Combatant, Direction, Encounter, Refusal }
 import ./news { Announcement }
 
 // An effect that's being applied. Its caster and duration are suggestions until they're chosen.
@@ -81,6 +81,13 @@ pub fn App.step_in(edit self, id: Id<Combatant>) {
   @perform((edit fight) => {
     fight.step_in(id)
     "{fight.name_of(id)} steps in, and the delayed turn begins."
+  })
+}
+
+pub fn App.move(edit self, id: Id<Combatant>, direction: Direction) {
+  @perform((edit fight) => {
+    fight.move(id, direction)
+    "{fight.name_of(id)} moves {direction.name} to place {fight.place_of(id) + 1}."
   })
 }
 

@@ -7,6 +7,8 @@ import ./effect { Effect, Lasts }
 
 pub type Stance = normal | delaying
 
+pub type Direction = up | down
+
 pub data Combatant {
   name: Text,
   initiative: Int,
@@ -24,6 +26,7 @@ pub table Refusal   | message: Str {
   between_turns     | "Nobody's turn is under way."
   too_late_to_delay | "This turn has begun, so it's too late to delay it."
   not_delaying      | "Select a combatant who is delaying."
+  nobody_to_pass    | "There's nobody left to move past."
 }
 
 pub type Encounter {
@@ -180,6 +183,16 @@ pub fn Encounter.step_in(edit self, id: Id<Combatant>) {
   gap = @order.find_where(other => not @has_gone(other)) else @order.size
   @move_to(id, if @place_of(id) < gap { gap - 1 } else { gap })
   @give_turn(id)
+}
+
+// Swaps a combatant with its neighbor. That doesn't change who has gone in this round.
+pub fn Encounter.move(edit self, id: Id<Combatant>, direction: Direction) {
+  require @combatants.has(id)
+  claim identical(@effects, old @effects) and @acting == old @acting
+
+  place = @place_of(id) + if direction is :up { -1 } else { 1 }
+  if not 0 <= place < @order.size { fail Refusal.nobody_to_pass }
+  @move_to(id, place)
 }
 
 // The combatant takes the initiative of the last one that it passes, so that the numbers still go

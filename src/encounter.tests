@@ -169,3 +169,37 @@ test "nobody delays or steps in during a turn" {
   expect fight.delay() fails :too_late_to_delay
   expect fight.step_in(al) fails :turn_under_way
 }
+
+test "an effect follows its caster down the order" {
+  var (fight, al, bo, _) = trio()
+  fight.begin_turn()
+  frost = fight.apply("Ray of Frost", al, bo, :until_start(:caster))
+  for _ in 0..2 { fight.move(al, :down) }
+  fight.end_turn()
+  expect fight.play(4) == "Bo1 Cy1 Bo2 Cy2" and fight.effects.has(frost)
+  fight.begin_turn()
+  expect fight.acting == al and not fight.effects.has(frost)
+}
+
+test "an effect follows its caster up the order, and the caster isn't passed over" {
+  var (fight, _, _, cy) = trio()
+  _ = fight.play(1)
+  shield = fight.apply("Shield", cy, cy, :until_start(:caster))
+  for _ in 0..2 { fight.move(cy, :up) }
+  expect fight.effects.has(shield)
+  expect fight.play(1) == "Cy1" and not fight.effects.has(shield)
+  expect fight.play(3) == "Bo1 Cy2 Al2"
+}
+
+test "a newcomer is placed by the order as it now stands" {
+  var (fight, _, _, cy) = trio()
+  for _ in 0..2 { fight.move(cy, :up) }
+  _ = fight.add("Di", 25)
+  expect fight.names() == "Cy Al Di Bo"
+}
+
+test "nobody moves off either end" {
+  var (fight, al, _, cy) = trio()
+  expect fight.move(al, :up) fails :nobody_to_pass
+  expect fight.move(cy, :down) fails :nobody_to_pass
+}

@@ -44,6 +44,8 @@ fn handle_keys(edit app: App) {
   selected = app.selected_combatant() else return
   if ui.is_pressed(:char('a')) { app.open(:choosing_effect(selected)) }
   if ui.is_pressed(:char('s')) { app.step_in(selected) }
+  if ui.is_pressed(:char('<')) { app.move(selected, :up) }
+  if ui.is_pressed(:char('>')) { app.move(selected, :down) }
 }
 
 fn key_help(app: App) {
@@ -53,6 +55,7 @@ fn key_help(app: App) {
     ("a", "apply"),
     ("d", "delay"),
     ("s", "step in"),
+    ("< >", "move"),
     ("n", "new"),
     ("[ ]", "scroll"),
     ("q", "quit"),

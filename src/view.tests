@@ -150,3 +150,10 @@ test "d delays whoever is up, and s has the selected combatant step in" {
     == ["Wizard steps in, and the delayed turn begins.", "Wizard's Shield on Wizard ends."]
   expect table.names() == "Orc, Wizard, Cleric" and table.app.selected == 1
 }
+
+test "< and > move the selected combatant, and the highlight goes with it" {
+  var table = after("{party}>>")
+  expect table.names() == "Orc, Cleric, Wizard"
+  table.press("<")
+  expect table.names() == "Orc, Wizard, Cleric" and table.news() == ["Wizard moves up to place 2."]
+}
