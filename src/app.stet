@@ -84,6 +84,20 @@ pub fn App.step_in(edit self, id: Id<Combatant>) {
   })
 }
 
+pub fn App.ready(edit self) {
+  @perform((edit fight) => {
+    fight.ready()
+    "{acting_name(fight)} readies an action."
+  })
+}
+
+pub fn App.trigger(edit self, id: Id<Combatant>) {
+  @perform((edit fight) => {
+    fight.trigger(id)
+    "{fight.name_of(id)} takes the readied action."
+  })
+}
+
 pub fn App.move(edit self, id: Id<Combatant>, direction: Direction) {
   @perform((edit fight) => {
     fight.move(id, direction)

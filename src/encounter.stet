@@ -5,7 +5,7 @@
 import idmap { Id, IdMap }
 import ./effect { Effect, Lasts }
 
-pub type Stance = normal | delaying
+pub type Stance = normal | delaying | readied
 
 pub type Direction = up | down
 
@@ -26,6 +26,8 @@ pub table Refusal   | message: Str {
   between_turns     | "Nobody's turn is under way."
   too_late_to_delay | "This turn has begun, so it's too late to delay it."
   not_delaying      | "Select a combatant who is delaying."
+  already_readied   | "An action is already readied."
+  not_readied       | "Select a combatant who has readied an action."
   nobody_to_pass    | "There's nobody left to move past."
 }
 
@@ -183,6 +185,22 @@ pub fn Encounter.step_in(edit self, id: Id<Combatant>) {
   gap = @order.find_where(other => not @has_gone(other)) else @order.size
   @move_to(id, if @place_of(id) < gap { gap - 1 } else { gap })
   @give_turn(id)
+}
+
+// Whoever is acting holds an action for later.
+pub fn Encounter.ready(edit self) {
+  id = @acting else fail Refusal.between_turns
+  if @combatants.at(id).stance is :readied { fail Refusal.already_readied }
+  @combatants.at(id).stance = :readied
+}
+
+// A readied action isn't a turn, so taking it ends nothing and moves nobody.
+pub fn Encounter.trigger(edit self, id: Id<Combatant>) {
+  require @combatants.has(id)
+  claim identical(@effects, old @effects) and @acting == old @acting and @order == old @order
+
+  if @combatants.at(id).stance is not :readied { fail Refusal.not_readied }
+  @combatants.at(id).stance = :normal
 }
 
 // Swaps a combatant with its neighbor. That doesn't change who has gone in this round.

@@ -16,6 +16,15 @@ pub fn of_change(before: Encounter, after: Encounter, headline: Str) -> List<Ann
   }
 
   lines.push(Announcement { kind: :action, text: headline })
+  if before.acting is none
+      and after.acting is some(id)
+      and before.combatants.at(id).stance is :readied {
+    lines.push(Announcement {
+      kind: :ending,
+      text: "{after.name_of(id)}'s readied action is lost.",
+    })
+  }
+
   for id in ended(before, after) {
     lines.push(Announcement { kind: :ending, text: "{title(before, before.effects.at(id))} ends." })
   }

@@ -38,12 +38,14 @@ pub fn show(edit app: App) {
 fn handle_keys(edit app: App) {
   if ui.is_pressed(:char(' ')) { app.advance() }
   if ui.is_pressed(:char('d')) { app.delay() }
+  if ui.is_pressed(:char('r')) { app.ready() }
   if ui.is_pressed(:char('n')) { app.open(:adding) }
   if ui.is_pressed(:char('q')) { ui.quit() }
 
   selected = app.selected_combatant() else return
   if ui.is_pressed(:char('a')) { app.open(:choosing_effect(selected)) }
   if ui.is_pressed(:char('s')) { app.step_in(selected) }
+  if ui.is_pressed(:char('t')) { app.trigger(selected) }
   if ui.is_pressed(:char('<')) { app.move(selected, :up) }
   if ui.is_pressed(:char('>')) { app.move(selected, :down) }
 }
@@ -55,6 +57,8 @@ fn key_help(app: App) {
     ("a", "apply"),
     ("d", "delay"),
     ("s", "step in"),
+    ("r", "ready"),
+    ("t", "trigger"),
     ("< >", "move"),
     ("n", "new"),
     ("[ ]", "scroll"),

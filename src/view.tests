@@ -157,3 +157,24 @@ test "< and > move the selected combatant, and the highlight goes with it" {
   table.press("<")
   expect table.names() == "Orc, Wizard, Cleric" and table.news() == ["Wizard moves up to place 2."]
 }
+
+test "a readied action is taken once, in another's turn, and ends nothing" {
+  var table = after("{party} ashield\r\r\rr  ")
+  expect table.screen.contains("18 Wizard  readied  Shield")
+  table.press("t")
+  expect table.news() == ["Wizard takes the readied action."] and table.effects().size == 1
+  expect table.screen.contains("Orc's turn")
+  table.press("t")
+  expect table.screen.contains("Select a combatant who has readied an action.")
+}
+
+test "a readied action is lost when its owner's next turn begins" {
+  table = after("{party} r      ")
+  expect table.news() == ["Round 2", "Wizard's turn begins.", "Wizard's readied action is lost."]
+  expect not table.screen.contains("Wizard  readied")
+}
+
+test "an action is readied only in a turn, and only once" {
+  expect after("{party}r").screen.contains("Nobody's turn is under way.")
+  expect after("{party} rr").screen.contains("An action is already readied.")
+}
