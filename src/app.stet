@@ -1,7 +1,7 @@
 // The state of the interface, and what the game master can do to it.
 import idmap { Id }
 import unicode
-import ./effect { Lasts }
+import ./effect { Effect, Lasts }
 import ./encounter { Combatant, Direction, Encounter, Refusal }
 import ./news { Announcement }
 
@@ -14,6 +14,7 @@ pub type Dialog =
   | choosing_effect(target: Id<Combatant>)
   | choosing_caster(Draft)
   | choosing_duration(Draft)
+  | dismissing(Id<Combatant>)
 
 pub data App {
   fight: Encounter = Encounter.new(),
@@ -49,11 +50,20 @@ fn App.perform(edit self, change: fn(edit Encounter) -> Text fails Refusal) {
 
   lines = news.of_change(@fight, fight, headline)
 
-  // The highlight stays on the same combatant, wherever that now is.
-  if @selected_combatant() is some(id) { @selected = fight.place_of(id) }
-  @fight = fight
+  @replace_fight(fight)
   @fresh_lines = lines.size
   @log.edit_value(log => log.extend(lines))
+}
+
+// The highlight stays on the same combatant if that's still here, or else near where it was.
+fn App.replace_fight(edit self, take fight: Encounter) {
+  @selected = if @selected_combatant() is some(id) and fight.combatants.has(id) {
+    fight.place_of(id)
+  } else {
+    max(min(@selected, fight.order.size - 1), 0)
+  }
+
+  @fight = fight
 }
 
 // Ends the turn that's under way, or else begins the next. These are two steps so that the order
@@ -116,6 +126,23 @@ pub fn App.apply(edit self, draft: Draft) {
     caster = fight.name_of(draft.caster)
     target = fight.name_of(draft.target)
     "{caster} puts {draft.name} on {target}, {news.duration(draft.lasts, caster, target)}."
+  })
+}
+
+pub fn App.dismiss(edit self, id: Id<Effect>) {
+  @close_dialog()
+  @perform((edit fight) => {
+    headline = "{fight.effects.at(id).name} is dismissed."
+    fight.dismiss(id)
+    headline
+  })
+}
+
+pub fn App.remove(edit self, id: Id<Combatant>) {
+  @perform((edit fight) => {
+    headline = "{fight.name_of(id)} leaves the encounter."
+    fight.remove(id)
+    headline
   })
 }
 

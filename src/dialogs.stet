@@ -27,6 +27,7 @@ pub fn show(edit app: App) {
     :choosing_effect(target) => choose_effect(edit app, target)
     :choosing_caster(draft) => choose_caster(edit app, draft)
     :choosing_duration(draft) => choose_duration(edit app, draft)
+    :dismissing(combatant) => choose_dismissal(edit app, combatant)
   }
 }
 
@@ -70,8 +71,8 @@ fn pick(edit app: App, title: Str, placeholder: Str, choices: [Choice]) -> Size?
       at => {
         choice = choices[at]
         ui.row(gap: 2, () => {
-          ui.label(choice.name, width: :fill)
-          ui.label(choice.detail, style: Style { dim: true })
+          ui.label(choice.name)
+          ui.label(choice.detail, style: Style { dim: true }, align: :right, width: :fill)
         })
       },
     )
@@ -142,4 +143,18 @@ fn durations_matching(app: App, draft: Draft) -> List<Lasts> {
 
 fn wording(app: App, draft: Draft, lasts: Lasts) -> Text {
   news.duration(lasts, app.fight.name_of(draft.caster), app.fight.name_of(draft.target))
+}
+
+fn choose_dismissal(edit app: App, combatant: Id<Combatant>) {
+  ids = app.fight.effects_on(combatant) + app.fight.effects_on_others(combatant)
+  titles = ids.map(id => news.title(app.fight, app.fight.effects.at(id)))
+  found = catalog.matches(app.typed, titles)
+  choices = found.map(at => Choice {
+    name: titles[at],
+    detail: news.time_left(app.fight, app.fight.effects.at(ids[at])),
+  })
+
+  title = "End an effect on or from {app.fight.name_of(combatant)}"
+  at = pick(edit app, title, "a few letters of an effect", choices) else return
+  app.dismiss(ids[found[at]])
 }

@@ -63,8 +63,11 @@ pub type Encounter {
 
   claim every method { counts_turns(old self, self) }
   claim every method { never_alters_an_effect(old self, self) }
-  claim every method { ends_as_casters_turn_begins(old self, self) }
-  claim every method { ends_nothing_early(old self, self) }
+
+  // These two are about effects running out. `remove` and `dismiss` end them at the game master's
+  // word, and their own claims say exactly which.
+  claim every method except [remove, dismiss] { ends_as_casters_turn_begins(old self, self) }
+  claim every method except [remove, dismiss] { ends_nothing_early(old self, self) }
 
 spec fn begins_turn(before: Encounter, after: Encounter, id: Id<Combatant>) -> Bool {
   before.acting != id and after.acting == id
@@ -272,4 +275,37 @@ pub fn Encounter.apply(
     caster_turns: @combatants.at(caster).turns_begun,
     target_turns: @combatants.at(target).turns_begun,
   })
+}
+
+// Ends one effect by hand, as after a saving throw.
+pub fn Encounter.dismiss(edit self, dismissed: Id<Effect>) {
+  claim every id: Id<Effect> {
+    @effects.has(id) == ((old @effects).has(id) and id != dismissed)
+  }
+
+  claim @acting == old @acting
+
+  _ = @effects.remove(dismissed)
+}
+
+// If it was this combatant's turn, the fight is now between turns.
+pub fn Encounter.remove(edit self, leaver: Id<Combatant>) {
+  claim every id: Id<Combatant> {
+    @combatants.has(id) == ((old @combatants).has(id) and id != leaver)
+  }
+
+  claim @acting == if old @acting == leaver { none } else { old @acting }
+
+  // What it cast and what was on it end, and nothing else does.
+  claim every id: Id<Effect> {
+    @effects.has(id)
+      == ((old @effects).get(id) is some(effect)
+        and effect.caster != leaver
+        and effect.target != leaver)
+  }
+
+  @effects.retain((_, effect) => effect.caster != leaver and effect.target != leaver)
+  @order.retain(id => id != leaver)
+  _ = @combatants.remove(leaver)
+  if @acting == leaver { @acting = none }
 }

@@ -203,3 +203,18 @@ test "nobody moves off either end" {
   expect fight.move(al, :up) fails :nobody_to_pass
   expect fight.move(cy, :down) fails :nobody_to_pass
 }
+
+test "removing whoever is acting doesn't begin or skip the next turn" {
+  var (fight, al, bo, _) = trio()
+  fight.begin_turn()
+  shield = fight.apply("Shield", bo, bo, :until_start(:caster))
+  fight.remove(al)
+  expect fight.acting is none and fight.effects.has(shield)
+  expect fight.play(3) == "Bo1 Cy1 Bo2"
+}
+
+test "a newcomer isn't taken for the combatant whose room it reuses" {
+  var (fight, al, _, _) = trio()
+  fight.remove(al)
+  expect fight.add("Al", 30) != al and not fight.combatants.has(al)
+}

@@ -44,6 +44,8 @@ fn handle_keys(edit app: App) {
 
   selected = app.selected_combatant() else return
   if ui.is_pressed(:char('a')) { app.open(:choosing_effect(selected)) }
+  if ui.is_pressed(:char('e')) { app.open(:dismissing(selected)) }
+  if ui.is_pressed(:char('x')) { app.remove(selected) }
   if ui.is_pressed(:char('s')) { app.step_in(selected) }
   if ui.is_pressed(:char('t')) { app.trigger(selected) }
   if ui.is_pressed(:char('<')) { app.move(selected, :up) }
@@ -55,12 +57,14 @@ fn key_help(app: App) {
   ui.styled_text(dialogs.hints([
     ("Space", advance),
     ("a", "apply"),
+    ("e", "end effect"),
     ("d", "delay"),
     ("s", "step in"),
     ("r", "ready"),
     ("t", "trigger"),
     ("< >", "move"),
     ("n", "new"),
+    ("x", "remove"),
     ("[ ]", "scroll"),
     ("q", "quit"),
   ]))

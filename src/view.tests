@@ -178,3 +178,25 @@ test "an action is readied only in a turn, and only once" {
   expect after("{party}r").screen.contains("Nobody's turn is under way.")
   expect after("{party} rr").screen.contains("An action is already readied.")
 }
+
+// Wizard's Hex is on Orc, Orc's Prone is on Cleric, and Cleric's Bless is on Wizard.
+const tangle = "{party}abless\rcl\r\r{down}ahex\rwi\r\r{down}aprone\ror\r\r"
+
+test "removing a combatant ends and announces what it cast and what was on it" {
+  table = after("{tangle}{up}x")
+  expect table.news()
+    == ["Orc leaves the encounter.", "Wizard's Hex on Orc ends.", "Orc's Prone on Cleric ends."]
+  expect table.effects() == ["Cleric's Bless on Wizard for 10 more rounds"]
+}
+
+test "everyone can be removed" {
+  table = after("{tangle} xxxxae")
+  expect table.effects().is_empty() and table.screen.contains("Press n to add combatants.")
+}
+
+test "e ends one effect that the selected combatant bears or sustains" {
+  expect after("{tangle}e\r").news() == ["Prone is dismissed.", "Orc's Prone on Cleric ends."]
+  table = after("{tangle}ebless\r")
+  expect table.news().last() == "Cleric's Bless on Wizard ends." and table.effects().size == 2
+  expect after("{tangle}ehex\r").effects().size == 3
+}
