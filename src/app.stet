@@ -15,10 +15,15 @@ pub type Dialog =
   | choosing_caster(Draft)
   | choosing_duration(Draft)
   | dismissing(Id<Combatant>)
+  | quitting
+
+// A change that can be undone.
+pub data Change { before: Encounter, headline: Text }
 
 pub data App {
   fight: Encounter = Encounter.new(),
-  // It's frozen because the whole App is copied for each key.
+  // These two get long, and are frozen because the whole App is copied for each key.
+  history: Frozen<List<Frozen<Change>>> = Frozen.of([]),
   log: Frozen<List<Announcement>> = Frozen.of([]),
   // How many lines at the end of the log came from the latest change.
   fresh_lines: Size = 0,
@@ -48,9 +53,21 @@ fn App.perform(edit self, change: fn(edit Encounter) -> Text fails Refusal) {
   var fight = copy @fight
   headline = change(edit fight) catch refusal { return @warning.add(refusal.message) }
 
-  lines = news.of_change(@fight, fight, headline)
-
+  @announce(news.of_change(@fight, fight, headline))
+  undoable = Frozen.of(Change { before: @fight, headline })
+  @history.edit_value(history => history.push(undoable))
   @replace_fight(fight)
+}
+
+// Puts the fight back as it was before the latest change, with any effects that the change ended.
+pub fn App.undo(edit self) {
+  latest = @history.value.last() else return @warning.add("There's nothing to undo.")
+  @announce([Announcement { kind: :undoing, text: "Undone: {latest.headline}" }])
+  @replace_fight(latest.before)
+  @history.edit_value(history => { _ = history.pop() })
+}
+
+fn App.announce(edit self, lines: [Announcement]) {
   @fresh_lines = lines.size
   @log.edit_value(log => log.extend(lines))
 }

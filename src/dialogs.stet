@@ -28,6 +28,7 @@ pub fn show(edit app: App) {
     :choosing_caster(draft) => choose_caster(edit app, draft)
     :choosing_duration(draft) => choose_duration(edit app, draft)
     :dismissing(combatant) => choose_dismissal(edit app, combatant)
+    :quitting => confirm_quit(edit app)
   }
 }
 
@@ -52,6 +53,15 @@ fn add_combatants(edit app: App) {
     if ui.is_pressed(:escape) { app.close_dialog() }
     if not app.warning.is_empty() { warning(app) }
     ui.styled_text(hints([("Enter", "add"), ("Esc", "done")]))
+  })
+}
+
+fn confirm_quit(edit app: App) {
+  ui.dialog("quit", "Quit?", () => {
+    ui.text("The encounter isn't saved.")
+    if ui.is_pressed(:char('y')) { ui.quit() }
+    if ui.is_pressed(:char('n')) or ui.is_pressed(:escape) { app.close_dialog() }
+    ui.styled_text(hints([("y", "quit"), ("Esc", "stay")]))
   })
 }
 

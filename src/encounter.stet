@@ -24,7 +24,7 @@ pub table Refusal   | message: Str {
   nobody_here       | "Add a combatant first."
   turn_under_way    | "A turn is under way. End it first."
   between_turns     | "Nobody's turn is under way."
-  too_late_to_delay | "This turn has begun, so it's too late to delay it."
+  too_late_to_delay | "This turn has begun. Undo that with u to delay it."
   not_delaying      | "Select a combatant who is delaying."
   already_readied   | "An action is already readied."
   not_readied       | "Select a combatant who has readied an action."

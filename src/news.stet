@@ -3,7 +3,7 @@ import idmap { Id }
 import ./effect { Effect, Lasts }
 import ./encounter { Encounter }
 
-pub type Kind = round | action | ending | holding
+pub type Kind = round | action | ending | holding | undoing
 
 pub data Announcement { kind: Kind, text: Text }
 

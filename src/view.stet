@@ -40,7 +40,10 @@ fn handle_keys(edit app: App) {
   if ui.is_pressed(:char('d')) { app.delay() }
   if ui.is_pressed(:char('r')) { app.ready() }
   if ui.is_pressed(:char('n')) { app.open(:adding) }
-  if ui.is_pressed(:char('q')) { ui.quit() }
+  if ui.is_pressed(:char('u')) { app.undo() }
+  if ui.is_pressed(:char('q')) {
+    if app.fight.order.is_empty() { ui.quit() } else { app.open(:quitting) }
+  }
 
   selected = app.selected_combatant() else return
   if ui.is_pressed(:char('a')) { app.open(:choosing_effect(selected)) }
@@ -65,6 +68,7 @@ fn key_help(app: App) {
     ("< >", "move"),
     ("n", "new"),
     ("x", "remove"),
+    ("u", "undo"),
     ("[ ]", "scroll"),
     ("q", "quit"),
   ]))
@@ -166,4 +170,5 @@ table color_of(kind: news.Kind) -> tui.Color {
   :action  => :usual
   :ending  => :yellow
   :holding => :magenta
+  :undoing => :red
 }

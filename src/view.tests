@@ -200,3 +200,28 @@ test "e ends one effect that the selected combatant bears or sustains" {
   expect table.news().last() == "Cleric's Bless on Wizard ends." and table.effects().size == 2
   expect after("{tangle}ehex\r").effects().size == 3
 }
+
+test "undo brings back a removed combatant with its effects" {
+  table = after("{tangle}{up}xu")
+  expect table.names() == "Wizard, Orc, Cleric" and table.effects() == after(tangle).effects()
+  expect table.news() == ["Undone: Orc leaves the encounter."]
+}
+
+test "a turn that was begun too soon can be undone and delayed" {
+  var table = after("{party} ashield\r\r\r      d")
+  expect table.effects().is_empty() and table.screen.contains("Undo that with u to delay it.")
+  table.press("ud")
+  expect table.effects().size == 1 and table.news() == ["Round 2", "Wizard delays."]
+}
+
+test "undo goes all the way back, and a refused key isn't a change" {
+  var table = after("{party}t<suuu")
+  expect table.names() == ""
+  table.press("u")
+  expect table.screen.contains("There's nothing to undo.")
+}
+
+test "q asks before it throws an encounter away" {
+  expect after("q").session.has_quit() and after("{party}qy").session.has_quit()
+  expect not after("{party}q{each("", "n", escape)}").session.has_quit()
+}
