@@ -11,6 +11,8 @@ import ./news
 // A row of a picker.
 data Choice { name: Text, detail: Text = "" }
 
+const no_break_space = "\u{a0}"
+
 const common_durations: List<Lasts> = [
   :until_start(:caster),
   :until_end(:caster),
@@ -32,11 +34,11 @@ pub fn show(edit app: App) {
   }
 }
 
-// Lists keys, each with what it does.
+// Lists keys, each with what it does. No-break spaces keep each pair on one row.
 pub fn hints(keys: [(Str, Str)]) -> List<Run> {
   keys.flat_map(((key, action)) => [
-    Run { text: key, style: Style { color: :cyan, bold: true } },
-    Run { text: " {action}  " },
+    Run { text: key.replace(" ", no_break_space), style: Style { color: :cyan, bold: true } },
+    Run { text: " {action}".replace(" ", no_break_space) + "  " },
   ])
 }
 
@@ -68,7 +70,7 @@ fn confirm_quit(edit app: App) {
 // An input above a list of what matches it. Returns the highlighted row's position at Enter.
 fn pick(edit app: App, title: Str, placeholder: Str, choices: [Choice]) -> Size? {
   var picked: Size? = none
-  ui.dialog(title, title, width: :fixed(70), () => {
+  ui.dialog(title, title, width: :fixed(76), () => {
     is_submitted = ui.text_input("search", edit app.typed, placeholder: placeholder)
     if ui.has_changed("typed", app.typed) { app.choice = 0 }
     ui.separator()

@@ -20,14 +20,14 @@ pub fn show(edit app: App) {
     false
   })
 
-  ui.with_size((_, rows) => {
+  ui.with_size((columns, rows) => {
     status_line(app)
     ui.row(height: :fill, () => {
       order_panel(edit app)
       details_panel(app)
     })
 
-    log_panel(app, rows)
+    log_panel(app, columns, rows)
     key_help(app)
   })
 
@@ -69,7 +69,7 @@ fn key_help(app: App) {
     ("n", "new"),
     ("x", "remove"),
     ("u", "undo"),
-    ("[ ]", "scroll"),
+    ("[ ]", "log"),
     ("q", "quit"),
   ]))
 }
@@ -101,13 +101,15 @@ fn combatant_row(fight: Encounter, id: Id<Combatant>) {
   (mark, style) = turn_mark(fight, id)
   initiative = "{combatant.initiative}".pad_start(2)
   effects = fight.effects_on(id).map(effect => fight.effects.at(effect).name)
-  ui.row(gap: 2, () => {
-    ui.label("{mark} {initiative} {combatant.name}", style: style, width: :at_most(24))
-    if combatant.stance is not :normal {
-      ui.label(combatant.stance.name, style: Style { color: :magenta })
-    }
+  var runs: List<Run> = [Run { text: combatant.name, style }]
+  if combatant.stance is not :normal {
+    runs.push(Run { text: "  {combatant.stance.name}", style: Style { color: :magenta } })
+  }
 
-    ui.text(effects.join(", "), style: effect_style, width: :fill)
+  runs.push(Run { text: "  {effects.join(", ")}", style: effect_style })
+  ui.row(gap: 1, () => {
+    ui.label("{mark} {initiative}", style: style)
+    ui.styled_text(runs, width: :fill)
   })
 }
 
@@ -123,18 +125,23 @@ fn details_panel(app: App) {
   selected = app.selected_combatant() else return
   suffered = fight.effects_on(selected)
   sustained = fight.effects_on_others(selected)
-  ui.panel(fight.name_of(selected), width: :percent(50), height: :fill, () => {
-    if suffered.is_empty() and sustained.is_empty() { ui.text("No effects.", style: dim) }
-    for id in suffered {
-      effect = fight.effects.at(id)
-      effect_details(fight, effect, "from {fight.name_of(effect.caster)}", effect_style)
-    }
+  ui.panel(
+    fight.name_of(selected),
+    width: :percent(50),
+    height: :fill,
+    () => ui.scroll("details {selected.number()}", () => {
+      if suffered.is_empty() and sustained.is_empty() { ui.text("No effects.", style: dim) }
+      for id in suffered {
+        effect = fight.effects.at(id)
+        effect_details(fight, effect, "from {fight.name_of(effect.caster)}", effect_style)
+      }
 
-    for id in sustained {
-      effect = fight.effects.at(id)
-      effect_details(fight, effect, "on {fight.name_of(effect.target)}", Style { color: :cyan })
-    }
-  })
+      for id in sustained {
+        effect = fight.effects.at(id)
+        effect_details(fight, effect, "on {fight.name_of(effect.target)}", Style { color: :cyan })
+      }
+    }),
+  )
 }
 
 fn effect_details(fight: Encounter, effect: Effect, link: Str, style: Style) {
@@ -143,9 +150,18 @@ fn effect_details(fight: Encounter, effect: Effect, link: Str, style: Style) {
 }
 
 // The panel grows, up to half of the screen, to show all that the latest change announced.
-fn log_panel(app: App, screen_rows: Size) {
-  rows = max(usual_log_rows, min(app.fresh_lines, screen_rows / 2))
-  ui.panel("Announcements", () => {
+fn log_panel(app: App, screen_columns: Size, screen_rows: Size) {
+  width = max(screen_columns - 3, 1)  // The borders and the scrollbar take the rest.
+  fresh_rows = app.log.value.last_items(app.fresh_lines)
+    .sum(line => tui.wrap([Run { text: line.text }], width).size)
+  rows = max(usual_log_rows, min(fresh_rows, screen_rows / 2))
+  title = if fresh_rows > rows {
+    "{app.fresh_lines} new announcements. Press [ for the rest"
+  } else {
+    "Announcements"
+  }
+
+  ui.panel(title, () => {
     ui.scroll_list(
       "log",
       app.log.size,

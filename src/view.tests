@@ -225,3 +225,31 @@ test "q asks before it throws an encounter away" {
   expect after("q").session.has_quit() and after("{party}qy").session.has_quit()
   expect not after("{party}q{each("", "n", escape)}").session.has_quit()
 }
+
+// Wizard bears this many effects, named Mark 01 and so on, and is up to begin a turn.
+fn marked(count: Int) -> Table {
+  var table = after(party)
+  for number in 1..=count { table.press("aMark {number.zero_pad(2)}\r\r\r") }
+  table
+}
+
+test "the log grows to show everything that just ended, and says so if it can't" {
+  var table = marked(10)
+  table.press(" ")
+  for number in 1..=10 {
+    expect table.screen.contains("Mark {number.zero_pad(2)} on Wizard ends.")
+  }
+
+  table = marked(20)
+  table.press(" ")
+  expect table.screen.contains("22 new announcements. Press [ for the rest")
+  table.press("[")
+  expect table.screen.contains("Mark 01 on Wizard ends.")
+}
+
+test "Tab goes to the side panel, which scrolls" {
+  var table = marked(10)
+  expect not table.screen.contains("Mark 10 from Wizard")
+  table.press("\t{down.repeat(10)}")
+  expect table.screen.contains("Mark 10 from Wizard") and table.app.selected == 0
+}
