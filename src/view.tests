@@ -253,3 +253,43 @@ test "Tab goes to the side panel, which scrolls" {
   table.press("\t{down.repeat(10)}")
   expect table.screen.contains("Mark 10 from Wizard") and table.app.selected == 0
 }
+
+// Keys that reach every dialog, and text that's odd to type in one.
+const any_keys = [
+  " ",
+  "   ",
+  "a",
+  "a\r\r\r",
+  "avic\rc\r\r",
+  "d",
+  "s",
+  "r",
+  "t",
+  "<",
+  ">",
+  "x",
+  "e",
+  "u",
+  "n",
+  "[",
+  "]",
+  "\r",
+  "\t",
+  "\x7f",
+  "Orc 3",
+  "竜 -9223372036854775808",
+  "é",
+  "2",
+  up,
+  down,
+  escape,
+]
+
+test "no keys break the screen, at any size" (choices: List<u8>, columns: u8, rows: u8) {
+  var table = after(party)
+  table.session.resize((columns % 100, rows % 30))
+  for choice in choices.first_items(40) {
+    table.press(any_keys[choice % any_keys.size])
+    expect table.app.selected_combatant() is not none or table.app.fight.order.is_empty()
+  }
+}
