@@ -42,7 +42,15 @@ pub type Encounter {
 }
   // The order lists everyone who is in the encounter, and nobody else.
   claim every id: Id<Combatant> { @order.has(id) == @combatants.has(id) }
-  claim if @acting is some(id) { @combatants.has(id) }
+
+  // Whoever is acting is present, and is using up this round's turn.
+  claim if @acting is some(id) {
+    @combatants.get(id) is some(combatant) and not is_owed_a_turn(combatant, @round)
+  }
+
+  claim every id: Id<Combatant> {
+    if @combatants.get(id) is some(combatant) { combatant.last_round <= @round }
+  }
 
   // A turn that has begun has also ended, unless it's under way.
   claim every id: Id<Combatant> {
@@ -62,6 +70,7 @@ pub type Encounter {
   }
 
   claim every method { counts_turns(old self, self) }
+  claim every method { shares_out_turns(old self, self) }
   claim every method { never_alters_an_effect(old self, self) }
 
   // These two are about effects running out. `remove` and `dismiss` end them at the game master's
@@ -78,6 +87,30 @@ spec fn counts_turns(before: Encounter, after: Encounter) -> Bool {
   every id: Id<Combatant> {
     if before.combatants.get(id) is some(was) and after.combatants.get(id) is some(now) {
       now.turns_begun == was.turns_begun + Int(begins_turn(before, after, id))
+    }
+  }
+}
+
+// Whether a combatant may still take a turn in this round.
+spec fn is_owed_a_turn(combatant: Combatant, round: Int) -> Bool {
+  combatant.last_round < round or combatant.stance is :delaying
+}
+
+// Nobody gets two turns in a round, and nobody is passed over unless they chose to delay.
+spec fn shares_out_turns(before: Encounter, after: Encounter) -> Bool {
+  before.round <= after.round <= before.round + 1 and every id: Id<Combatant> {
+    if before.combatants.get(id) is some(was) and after.combatants.get(id) is some(now) {
+      is_new_round = after.round > before.round
+      was_owed = is_new_round or is_owed_a_turn(was, before.round)
+      is_owed = is_owed_a_turn(now, after.round)
+      is_passed_over =
+        is_new_round and is_owed_a_turn(was, before.round) and was.stance is not :delaying
+      not is_passed_over
+        and if begins_turn(before, after, id) {
+          was_owed and not is_owed
+        } else {
+          is_owed == was_owed
+        }
     }
   }
 }
@@ -229,6 +262,7 @@ fn Encounter.move_to(edit self, id: Id<Combatant>, place: Size) {
 
 fn Encounter.give_turn(edit self, id: Id<Combatant>) {
   require @combatants.has(id) and @acting is none
+  proved require is_owed_a_turn(@combatants.at(id), @round)
 
   edit combatant = @combatants.at(id)
   combatant.last_round = @round
