@@ -1,11 +1,13 @@
 // Types into the built program, PROGRAM, on a terminal of its own, and checks what it draws.
-//
-// Keep this to starting, a key or two and quitting. Test whole screens with a ui.Session.
+// It plays a far longer fight than any table would, with a dozen combatants and a spell every turn.
 import exec
 import net
 import settings
 import tasks
 import extra/tui
+
+const combatants = 12
+const rounds = 100
 
 // Plays the program's output on `screen`, which is a terminal emulator, until that shows `text`.
 fn wait_for(terminal: net.Conn, edit screen: tui.Pane, text: Str) {
@@ -29,8 +31,20 @@ fn main() {
   terminal = Exec.stream(child, :input) else panic("it has no terminal")
   var screen = tui.Pane.new(80, 24, 0)
   wait_for(terminal, edit screen, "Press n")
-  terminal.add("nWizard 18\r\r".bytes)
-  wait_for(terminal, edit screen, "18 Wizard")
+  terminal.add("n{"Goblin 10\r".repeat(combatants)}\r".bytes)
+  wait_for(terminal, edit screen, "Goblin is up, to open round 1")
+
+  for round in 1..=rounds {
+    terminal.add(" arof\r\r\r ".repeat(combatants).bytes)
+    wait_for(terminal, edit screen, "Goblin is up, to open round {round + 1}")
+  }
+
+  // The first goblin delays, so its spell outlasts the second goblin's.
+  terminal.add("d ".bytes)
+  wait_for(terminal, edit screen, "Goblin delays.")
+  wait_for(terminal, edit screen, "Goblin 2's Ray of Frost on Goblin ends.")
+  terminal.add(" s".bytes)
+  wait_for(terminal, edit screen, "Goblin's Ray of Frost on Goblin ends.")
   terminal.add("qy".bytes)
 
   // Read to the end, since it can't end while the terminal's buffer is full.
