@@ -21,3 +21,24 @@
 5. Every effect that ends is announced, once.
 6. However the order shifts, nobody gets two turns in a round, and nobody is passed over unless they
    chose to delay.
+
+## Other rules
+- A combatant sustains every effect that it cast. There's no separate concentration.
+- An effect of N rounds ends as its caster begins the Nth turn after it was applied.
+- Applying an effect again adds a second one, with its own duration.
+- The suggested caster is whoever is acting, or between turns the target. The suggested durations
+  follow fifth-edition D&D where it gives one in turns or minutes.
+- A tie in initiative goes to whoever was added first.
+- A newcomer who lands just above someone who has gone in this round waits for the next round.
+- A name that's taken, in any case, gets a number, as in Goblin 2.
+- Moving a combatant doesn't change whether it has gone in this round. One that hasn't, and is moved
+  above the turn that's under way, goes next.
+- A combatant that moves or steps in takes the initiative of the last one that it passes.
+- A turn that has begun can't be delayed, except by undoing its start.
+- Stepping in puts a combatant just before whoever was up, for later rounds too. After a round's
+  last turn it still counts as that round. In the next round it uses up that round's turn.
+- A delayed turn is lost if the combatant's place comes round first, and it's then up as usual.
+- A readied action isn't a turn, and doesn't move anyone. It's lost when its owner's next turn begins.
+- Removing whoever is acting leaves the fight between turns.
+- Undo adds a line to the announcements, and erases none.
+- `q` asks first if there are any combatants. Ctrl-C doesn't ask.
