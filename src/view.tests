@@ -1,4 +1,5 @@
 // These tests type into the view, with no terminal.
+import unicode
 
 const escape = "\x1b"
 
@@ -111,6 +112,65 @@ test "a number is a duration in rounds, which count down" {
   expect table.effects() == ["Wizard's Bless on Wizard for 2 more rounds"]
   table.press("      ")
   expect table.effects() == ["Wizard's Bless on Wizard until the start of Wizard's next turn"]
+}
+
+// The wizard, in its first turn, is casting `spell` on Goblin 2, and has typed how long it lasts.
+fn asked_how_long(spell: Str, typed: Str) -> Table {
+  after("nWizard 18\rGoblin 12\rGoblin 12\r\r {down}{down}a{spell}\r\r{typed}")
+}
+
+// The rows of the open picker, as they're drawn between its separator and its hints.
+fn Table.offers(self) -> List<Text> {
+  lines = @screen.lines()
+  separator = lines.find_where(line => line.contains("│ ───")) else panic("a picker is open")
+  hints = lines.find_where(line => line.contains("↑↓")) else panic("a picker is open")
+  lines[separator + 1..hints]
+    .map(line => "{unicode.trim_where(line, c => c is ' ' | '│' | '─' | '╰' | '╯')}")
+    .filter(row => not row.is_empty())
+}
+
+test "a typed count of rounds is the only offer, and the effect lasts just that long" {
+  (typed, wording, presses) = each(
+    ("1 round", "for 1 round", 6),
+    ("1r", "for 1 round", 6),
+    ("2 rounds", "for 2 rounds", 12),
+    ("2r", "for 2 rounds", 12),
+    ("2 round", "for 2 rounds", 12),
+    ("for 2", "for 2 rounds", 12),
+    (" For 2 ROUNDS ", "for 2 rounds", 12),
+  )
+
+  var table = asked_how_long("stunned", typed)
+  expect table.offers() == [wording]
+  table.press("\r")
+  expect table.news() == ["Wizard puts Stunned on Goblin 2, {wording}."]
+  table.press(" ".repeat(presses - 1))
+  expect table.effects().size == 1
+  table.press(" ")
+  expect table.news()
+    == ["Round {presses / 6 + 1}", "Wizard's turn begins.", "Wizard's Stunned on Goblin 2 ends."]
+}
+
+test "a typed count isn't mistaken for the one that the spell suggests" {
+  expect asked_how_long("shield of faith", "").offers()[0] == "for 100 rounds"
+  expect asked_how_long("shield of faith", "1 r").offers() == ["for 1 round"]
+  expect asked_how_long("shield of faith", "10 rounds").offers() == ["for 10 rounds"]
+  expect asked_how_long("shield of faith", "100 rounds").offers() == ["for 100 rounds"]
+}
+
+test "a refused count, or a number of something else, offers nothing and leaves the question open" {
+  typed = each("0 rounds", "-1 round", "99999999999999999999 rounds", "1 minute", "1 nd")
+  var table = asked_how_long("stunned", typed)
+  expect table.offers().is_empty()
+  table.press("\r")
+  expect table.effects().is_empty() and table.screen.contains("How long does Stunned last?")
+}
+
+test "a duration is still found by a numbered name, by letters or by a bare number" {
+  expect asked_how_long("stunned", "end goblin 2").offers()
+    == ["until the end of Goblin 2's next turn"]
+  expect asked_how_long("stunned", "rounds").offers() == ["for 10 rounds"]
+  expect asked_how_long("stunned", "3").offers() == ["for 3 rounds"]
 }
 
 test "nothing is applied without a caster and a duration, or after Esc" {
