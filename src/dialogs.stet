@@ -134,7 +134,25 @@ fn choose_duration(edit app: App, draft: Draft) {
   app.apply(Draft { ..draft, lasts: durations[at] })
 }
 
+// Whether the text has this number, with its sign, and no other digit.
+spec fn has_only_number(text: [u8], number: Int) -> Bool {
+  any start in 0..text.size {
+    any end in start..=text.size {
+      parsed_int(text[start..end]) == number
+        and not text[..start].any(c => c.is_digit() or c == '-')
+        and not text[end..].any(c => c.is_digit())
+    }
+  }
+}
+
 fn durations_matching(app: App, draft: Draft) -> List<Lasts> {
+  // Once a digit is typed, no number of rounds is offered but the one that was typed.
+  claim every lasts in result {
+    if lasts is :rounds(rounds) and app.typed.bytes.any(c => c.is_digit()) {
+      has_only_number(app.typed.bytes, rounds)
+    }
+  }
+
   if app.typed.trim().to_int() is some(number) {
     return if Rounds.of(number) is some(rounds) { [:rounds(rounds)] } else { [] }
   }

@@ -173,6 +173,46 @@ test "a duration is still found by a numbered name, by letters or by a bare numb
   expect asked_how_long("stunned", "3").offers() == ["for 3 rounds"]
 }
 
+// Numbers that are in the tracker's own wordings or in a name, beside others that are drawn.
+fn number_from(choice: u8, drawn: Int) -> Int { [0, 1, 2, 10, 100, -1].get(choice % 8) else drawn }
+
+const gaps = ["", " ", "  ", "\u{a0}"]
+
+test "a count offers its own number or nothing, however it's written" (
+  choices: [u8; 9],
+  drawn: Int,
+) {
+  number = number_from(choices[0], drawn)
+  gap = choices[1..5].map(choice => gaps[choice % gaps.size])
+  opening = ["", "for", "FOR", "fOr"][choices[5] % 4]
+  unit = ["rounds", "ROUNDS", "Rounds"][choices[6] % 3].first_bytes(choices[7] % 7)
+  spell = ["stunned", "bless", "shield of faith"][choices[8] % 3]
+  var table = asked_how_long(spell, "{gap[0]}{opening}{gap[1]}{number}{gap[2]}{unit}{gap[3]}")
+  expect table.offers().size == Int(number >= 1)
+  table.press("\r")
+  applied = table.app.fight.effects.values.map(effect => effect.lasts)
+  expect applied == if number >= 1 { [:rounds(number)] } else { [] }
+}
+
+// Any of a wording's letters, in order, are enough for the search to find that wording.
+test "no letters around a number give the effect some other number of rounds" (
+  choices: [u8; 3],
+  drawn: Int,
+  kept: [Bool; 12],
+) {
+  number = number_from(choices[0], drawn)
+  var typed = ""
+  for at, c in "for # rounds".bytes {
+    if c == '#' { typed.add_int(number) } else if kept[at] { typed.push(c) }
+  }
+
+  spell = ["stunned", "bless", "shield of faith"][choices[1] % 3]
+  table = asked_how_long(spell, "{typed}{down.repeat(choices[2] % 3)}\r")
+  expect table.app.fight.effects.values.all(effect => {
+    if effect.lasts is :rounds(rounds) { rounds == number } else { true }
+  })
+}
+
 test "nothing is applied without a caster and a duration, or after Esc" {
   keys = each("\rzzz\r\r\r", "\r\r0\r", "\r\r-1\r", "{escape}", "\r{escape}", "\r\r{escape}")
   expect after("{party}abless{keys}").effects().is_empty()
