@@ -1,5 +1,6 @@
 // The questions that open over the main screen.
 import idmap { Id }
+import unicode
 import extra/term_ui as ui
 import extra/tui { Run, Style }
 import ./app { App, Draft }
@@ -153,7 +154,8 @@ fn durations_matching(app: App, draft: Draft) -> List<Lasts> {
     }
   }
 
-  if app.typed.trim().to_int() is some(number) {
+  if number_of_count(app.typed) is some(written) {
+    number = written.to_int() else return []
     return if Rounds.of(number) is some(rounds) { [:rounds(rounds)] } else { [] }
   }
 
@@ -168,7 +170,30 @@ fn durations_matching(app: App, draft: Draft) -> List<Lasts> {
     distinct.push(lasts)
   }
 
-  catalog.matches(app.typed, wordings).map(at => distinct[at])
+  // The search takes digits as letters, so it would find "1 nd" in "for 10 rounds".
+  found = catalog.matches(app.typed, wordings).map(at => distinct[at])
+  has_digit = app.typed.bytes.any(c => c.is_digit())
+  if has_digit { found.filter(lasts => lasts is not :rounds(_)) } else { found }
+}
+
+// Returns the number in a count such as "3", "2r" or "for 2 rounds", or none for any other text.
+// It's returned as it was written, since one that's too large for an Int is still a count.
+fn number_of_count(typed: Str) -> Str? {
+  claim if result is some(written) and parsed_int(written) is some(number) {
+    has_only_number(typed.bytes, number)
+  }
+
+  first = try typed.bytes.find_where(c => c.is_digit())
+  last = try typed.bytes.find_last_where(c => c.is_digit())
+  if not typed.bytes[first..=last].all(c => c.is_digit()) { return none }
+  start = if typed.get(first - 1) is some('+' | '-') { first - 1 } else { first }
+  opening = unicode.trim(typed[..start]).lower_ascii()
+  unit = unicode.trim(typed[last + 1..]).lower_ascii()
+  if opening is not "" | "for" or not "rounds".starts_with(unit) { return none }
+  prove not typed.bytes[..start].any(c => c.is_digit())
+  prove not typed.bytes[last + 1..].any(c => c.is_digit())
+  prove not typed.bytes[..start].any(c => c == '-')
+  typed[start..last + 1]
 }
 
 fn wording(app: App, draft: Draft, lasts: Lasts) -> Text {

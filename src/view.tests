@@ -173,6 +173,25 @@ test "a duration is still found by a numbered name, by letters or by a bare numb
   expect asked_how_long("stunned", "3").offers() == ["for 3 rounds"]
 }
 
+test "a count may have a plus or leading zeros, and be as large as a bare number" {
+  unit = each("", " rounds")
+  expect asked_how_long("stunned", "+3{unit}").offers() == ["for 3 rounds"]
+  expect asked_how_long("stunned", "010{unit}").offers() == ["for 10 rounds"]
+  expect asked_how_long("stunned", "9223372036854775807{unit}").offers()
+    == ["for 9,223,372,036,854,775,807 rounds"]
+}
+
+test "text that's nearly a count offers no rounds" {
+  typed = each("1 0 rounds", "1.0", "1,000", "- 1", "-+1", "fo 10", "rounds 10", "10 rounds s")
+  expect asked_how_long("shield of faith", typed).offers().is_empty()
+}
+
+test "a refused count doesn't find a combatant with that number in its name" {
+  number = each("0", "-1", "99999999999999999999")
+  typed = each(number, "{number} r")
+  expect after("nOrc {number} 12\r\rastunned\r\r{typed}").offers().is_empty()
+}
+
 // Numbers that are in the tracker's own wordings or in a name, beside others that are drawn.
 fn number_from(choice: u8, drawn: Int) -> Int { [0, 1, 2, 10, 100, -1].get(choice % 8) else drawn }
 
