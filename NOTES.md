@@ -21,10 +21,17 @@
 5. Every effect that ends is announced, once.
 6. However the order shifts, nobody gets two turns in a round, and nobody is passed over unless they
    chose to delay.
+7. If a number of rounds is typed, the effect gets exactly that number, or isn't applied.
 
 ## Other rules
 - A combatant sustains every effect that it cast. There's no separate concentration.
 - An effect of N rounds ends as its caster begins the Nth turn after it was applied.
+- A count of rounds is a whole number, which may have `for` before it, and `rounds` or any beginning
+  of that word after it. Case doesn't matter, nor do spaces around those parts.
+- A count of 1 or more offers only that many rounds. One that's less, or too large for 64 bits,
+  offers nothing, even if it's in a combatant's name, and Enter leaves the question open.
+- Any other text with a digit offers no duration in rounds, but still finds those that name a
+  combatant such as Goblin 2.
 - Applying an effect again adds a second one, with its own duration.
 - The suggested caster is whoever is acting, or between turns the target. The suggested durations
   follow fifth-edition D&D where it gives one in turns or minutes.

@@ -24,7 +24,7 @@ the right moment even when its caster delays or moves in the order. The encounte
 | `q` | Quits. |
 
 In each list, type a few letters or use the arrows, and press Enter. An effect can have any name,
-and a number as its duration means that many rounds.
+and its duration can be a number of rounds, typed as `3`, `3r` or `for 3 rounds`.
 
 ## Try it
 1. Press `n`. Enter `Wizard 18`, `Orc 12` and an empty line.
@@ -43,6 +43,10 @@ These hold for every change that can be made to an encounter (src/encounter.stet
 - Every active effect has one caster and one target, and both are in the encounter.
 - Nobody gets two turns in a round, and no new round starts while someone is still owed a turn,
   unless they chose to delay. Whether a newcomer is owed one in the round it joins is only tested.
+
+And at the question of how long an effect lasts (src/dialogs.stet):
+- Once a digit is typed, no number of rounds is offered but the one that was typed. That each way of
+  writing a count is understood, and that Enter applies what's offered, are only tested.
 
 ## What's only tested
 The exact moment at which the other durations end, places in the order, readied actions, undo, and
