@@ -1,17 +1,5 @@
 # Notes
 
-## Open questions about the spec
-1. **May an effect that's timed by its target's turn end before its caster's next turn?** The spec
-   speaks of effects that last until "some creature's next turn", and also says that an effect never
-   ends before its caster has begun a later turn. The target usually goes first, so the two clash.
-   The "never" wins here: the tracker announces that the effect's time is up, and holds it until its
-   caster begins a turn. The game master can end it by hand sooner.
-2. **Does that "never" bind the game master too?** It's taken to be about effects running out by
-   themselves. Removing the caster or the target ends an effect at once, as the spec's other rules
-   need. So does ending it by hand, which the spec doesn't mention, but a saving throw needs.
-3. **Has a combatant who delays begun a turn?** It's taken that they haven't, so their effects last
-   until they step in. Some games end those effects at the moment of delaying.
-
 ## Rules that must always hold
 1. An effect that lasts until the start of its caster's next turn ends at the moment that turn
    begins, wherever the caster now sits in the order.
@@ -24,6 +12,11 @@
 7. If a number of rounds is typed, the effect gets exactly that number, or isn't applied.
 
 ## Other rules
+- An effect that's timed by its target's turn is held until its caster has begun a later turn. If
+  its time is up sooner, that's announced.
+- Removing its caster or target, or ending it by hand, ends an effect at once. That isn't running
+  out, so rule 2 doesn't hold it.
+- Delaying doesn't begin a turn, so effects that wait for that turn last until it does begin.
 - A combatant sustains every effect that it cast. There's no separate concentration.
 - An effect of N rounds ends as its caster begins the Nth turn after it was applied.
 - A count of rounds is a whole number, which may have `for` before it, and `rounds` or any beginning
