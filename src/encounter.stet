@@ -40,8 +40,16 @@ pub type Encounter {
   // Whose turn it is, or none between turns.
   pub readonly acting: Id<Combatant>? = none,
 }
-  // The order lists everyone who is in the encounter, and nobody else.
+  // The order lists everyone who is in the encounter once, and nobody else.
   claim every id: Id<Combatant> { @order.has(id) == @combatants.has(id) }
+  claim @order.all_distinct(id => id)
+
+  // Initiatives go down the order, however it has been changed.
+  claim every later in 0..@order.size {
+    every earlier in 0..later {
+      @combatants.at(@order[earlier]).initiative >= @combatants.at(@order[later]).initiative
+    }
+  }
 
   // Whoever is acting is present, and is using up this round's turn.
   claim if @acting is some(id) {
@@ -69,6 +77,8 @@ pub type Encounter {
     }
   }
 
+  claim every method except [add, remove] { keeps_the_same_combatants(old self, self) }
+  claim every method except [add, remove, move, move_to, step_in] { @order == old @order }
   claim every method { counts_turns(old self, self) }
   claim every method { shares_out_turns(old self, self) }
   claim every method { never_alters_an_effect(old self, self) }
@@ -77,6 +87,17 @@ pub type Encounter {
   // word, and their own claims say exactly which.
   claim every method except [remove, dismiss] { ends_as_casters_turn_begins(old self, self) }
   claim every method except [remove, dismiss] { ends_nothing_early(old self, self) }
+
+spec fn keeps_the_same_combatants(before: Encounter, after: Encounter) -> Bool {
+  every id: Id<Combatant> { after.combatants.has(id) == before.combatants.has(id) }
+}
+
+// Everyone else is in the same order as before.
+spec fn moves_only(before: Encounter, after: Encounter, mover: Id<Combatant>) -> Bool {
+  before.order.find(mover) is some(from)
+    and after.order.find(mover) is some(to)
+    and after.order.without(to) == before.order.without(from)
+}
 
 spec fn begins_turn(before: Encounter, after: Encounter, id: Id<Combatant>) -> Bool {
   before.acting != id and after.acting == id
@@ -171,12 +192,25 @@ pub fn Encounter.is_round_over(self) -> Bool { @order.all(id => @has_gone(id)) }
 
 // Once everyone has gone, this is the first combatant of the next round.
 pub fn Encounter.up_next(self) -> Id<Combatant>? {
+  claim (result is none) == @order.is_empty()
+  claim every place, id in @order {
+    is_first_to_go = not @has_gone(id) and @order[..place].all(above => @has_gone(above))
+    if is_first_to_go or (place == 0 and @is_round_over()) { result == id }
+  }
+
   @order.get(@order.find_where(id => not @has_gone(id)) else 0)
 }
 
 // A newcomer goes after everyone whose initiative is at least as high. If this round has already
 // passed that place, it waits for the next.
 pub fn Encounter.add(edit self, name: Str, initiative: Int) -> Id<Combatant> {
+  claim not (old @combatants).has(result) and @combatants.has(result)
+  claim @order.without(@place_of(result)) == old @order
+  claim @combatants.at(result).name == name and @combatants.at(result).initiative == initiative
+  claim every id in @order[@place_of(result) + 1..] { @combatants.at(id).initiative < initiative }
+  claim is_owed_a_turn(@combatants.at(result), @round)
+    == (@round > 0 and not (@order.get(@place_of(result) + 1) is some(next) and @has_gone(next)))
+
   place = @order.find_where(id => @combatants.at(id).initiative < initiative) else @order.size
   waits = @round == 0 or (@order.get(place) is some(follower) and @has_gone(follower))
   last_round = if waits { @round } else { @round - 1 }
@@ -215,10 +249,27 @@ pub fn Encounter.step_in(edit self, id: Id<Combatant>) {
   require @combatants.has(id)
   claim succeeds == (old @acting is none and (old @combatants).at(id).stance is :delaying)
   claim if succeeds { @acting == id }
+  claim moves_only(old self, self, id)
+
+  // It goes just before whoever was up, or last if the round's last turn has been taken.
+  claim if succeeds {
+    if (old self).is_round_over() {
+      @order.last() == id
+    } else if (old self).up_next() == id {
+      @place_of(id) == (old self).place_of(id)
+    } else {
+      @order.get(@place_of(id) + 1) == (old self).up_next()
+    }
+  }
 
   if @combatants.at(id).stance is not :delaying { fail Refusal.not_delaying }
   if @acting is not none { fail Refusal.turn_under_way }
   gap = @order.find_where(other => not @has_gone(other)) else @order.size
+
+  // These two steps keep the proof of the new place short.
+  prove @is_round_over() == (gap == @order.size)
+  prove if gap < @order.size { @up_next() == @order[gap] }
+
   @move_to(id, if @place_of(id) < gap { gap - 1 } else { gap })
   @give_turn(id)
 }
@@ -243,6 +294,11 @@ pub fn Encounter.trigger(edit self, id: Id<Combatant>) {
 pub fn Encounter.move(edit self, id: Id<Combatant>, direction: Direction) {
   require @combatants.has(id)
   claim identical(@effects, old @effects) and @acting == old @acting
+  claim moves_only(old self, self, id)
+  claim fails == (id == if direction is :up { (old @order).first() } else { (old @order).last() })
+  claim if succeeds {
+    @place_of(id) == (old self).place_of(id) + if direction is :up { -1 } else { 1 }
+  }
 
   place = @place_of(id) + if direction is :up { -1 } else { 1 }
   if not 0 <= place < @order.size { fail Refusal.nobody_to_pass }
@@ -253,10 +309,12 @@ pub fn Encounter.move(edit self, id: Id<Combatant>, direction: Direction) {
 // down the order, and tell where a newcomer belongs.
 fn Encounter.move_to(edit self, id: Id<Combatant>, place: Size) {
   require @combatants.has(id) and place < @order.size
+  claim @order.find(id) == place and moves_only(old self, self, id)
 
+  from = @place_of(id)
   initiative = @combatants.at(@order[place]).initiative
   @combatants.at(id).initiative = initiative
-  _ = @order.remove(@place_of(id))
+  _ = @order.remove(from)
   @order.insert(place, id)
 }
 
@@ -328,6 +386,7 @@ pub fn Encounter.remove(edit self, leaver: Id<Combatant>) {
     @combatants.has(id) == ((old @combatants).has(id) and id != leaver)
   }
 
+  claim @order == (old @order).filter(id => id != leaver)
   claim @acting == if old @acting == leaver { none } else { old @acting }
 
   // What it cast and what was on it end, and nothing else does.
