@@ -73,6 +73,7 @@ pub type Encounter {
       @combatants.has(effect.caster)
         and @combatants.has(effect.target)
         and effect.caster_turns <= @combatants.at(effect.caster).turns_begun
+        and effect.target_turns <= @combatants.at(effect.target).turns_begun
         and not effect.has_run_out(@combatants)
     }
   }
@@ -82,11 +83,13 @@ pub type Encounter {
   claim every method { counts_turns(old self, self) }
   claim every method { shares_out_turns(old self, self) }
   claim every method { never_alters_an_effect(old self, self) }
+  claim every method except [apply] { adds_no_effect(old self, self) }
 
-  // These two are about effects running out. `remove` and `dismiss` end them at the game master's
+  // These three are about effects running out. `remove` and `dismiss` end them at the game master's
   // word, and their own claims say exactly which.
   claim every method except [remove, dismiss] { ends_as_casters_turn_begins(old self, self) }
   claim every method except [remove, dismiss] { ends_nothing_early(old self, self) }
+  claim every method except [remove, dismiss] { ends_each_at_its_moment(old self, self) }
 
 spec fn keeps_the_same_combatants(before: Encounter, after: Encounter) -> Bool {
   every id: Id<Combatant> { after.combatants.has(id) == before.combatants.has(id) }
@@ -101,6 +104,10 @@ spec fn moves_only(before: Encounter, after: Encounter, mover: Id<Combatant>) ->
 
 spec fn begins_turn(before: Encounter, after: Encounter, id: Id<Combatant>) -> Bool {
   before.acting != id and after.acting == id
+}
+
+spec fn ends_turn(before: Encounter, after: Encounter, id: Id<Combatant>) -> Bool {
+  before.acting == id and after.acting != id
 }
 
 // `turns_begun` goes up by one when a combatant's turn begins, and at no other time.
@@ -142,6 +149,12 @@ spec fn never_alters_an_effect(before: Encounter, after: Encounter) -> Bool {
   }
 }
 
+spec fn adds_no_effect(before: Encounter, after: Encounter) -> Bool {
+  every id: Id<Effect> {
+    if after.effects.has(id) { before.effects.has(id) }
+  }
+}
+
 // An effect that lasts until the start of its caster's next turn ends if that turn begins, and
 // stays if it doesn't.
 spec fn ends_as_casters_turn_begins(before: Encounter, after: Encounter) -> Bool {
@@ -158,6 +171,49 @@ spec fn ends_nothing_early(before: Encounter, after: Encounter) -> Bool {
     if before.effects.get(id) is some(effect) and not after.effects.has(id) {
       after.combatants.get(effect.caster) is some(caster)
         and caster.turns_begun > effect.caster_turns
+    }
+  }
+}
+
+// An effect ends in the change that brings its moment, and in no other.
+spec fn ends_each_at_its_moment(before: Encounter, after: Encounter) -> Bool {
+  every id: Id<Effect> {
+    if before.effects.get(id) is some(effect) {
+      after.effects.has(id) == not brings_its_moment(before, after, effect)
+    }
+  }
+}
+
+// This goes by the turns that begin and end in the change. It doesn't call `has_run_out`, so that a
+// slip there can't be in the claim too.
+spec fn brings_its_moment(before: Encounter, after: Encounter, effect: Effect) -> Bool {
+  caster = before.combatants.get(effect.caster) else return false
+  target = before.combatants.get(effect.target) else return false
+  caster_begins = begins_turn(before, after, effect.caster)
+
+  // The turns that each had begun since the effect was applied, before this change.
+  caster_turns = caster.turns_begun - effect.caster_turns
+  target_turns = target.turns_begun - effect.target_turns
+
+  match effect.lasts {
+    :until_start(:caster) => caster_begins
+    :until_end(:caster) => ends_turn(before, after, effect.caster) and caster_turns == 1
+    :rounds(rounds) => caster_begins and caster_turns + 1 == rounds
+    :until_ended => false
+
+    // These end on the target's cue, or if that comes too soon, as the caster's next turn begins.
+    :until_start(:target) => {
+      target_begins = begins_turn(before, after, effect.target)
+      if caster_turns > 0 {
+        target_begins
+      } else {
+        caster_begins and (target_begins or target_turns > 0)
+      }
+    }
+    :until_end(:target) => if caster_turns > 0 {
+      ends_turn(before, after, effect.target) and target_turns == 1
+    } else {
+      caster_begins and target_turns > 0
     }
   }
 }
@@ -353,11 +409,15 @@ pub fn Encounter.apply(
 ) -> Id<Effect> {
   require @combatants.has(caster) and @combatants.has(target)
   claim not (old @effects).has(result)
+  claim every id: Id<Effect> { @effects.has(id) == ((old @effects).has(id) or id == result) }
+  claim identical(@combatants, old @combatants) and @acting == old @acting
   claim @effects.get(result) is some(effect)
+    and effect.name == name
     and effect.caster == caster
     and effect.target == target
     and effect.lasts == lasts
     and effect.caster_turns == @combatants.at(caster).turns_begun
+    and effect.target_turns == @combatants.at(target).turns_begun
 
   @effects.add(Effect {
     name,
