@@ -20,7 +20,14 @@ type Step =
 
 type Entry = began(Text) | ended(Text)
 
-data Seat { name: Text, initiative: Int, has_gone: Bool, stance: Text = "normal" }
+data Seat {
+  name: Text,
+  initiative: Int,
+  has_gone: Bool,
+  is_delaying: Bool = false,
+  has_readied: Bool = false,
+}
+
 data Spell { name: Text, caster: Text, target: Text, lasts: Lasts, diary: List<Entry> = [] }
 
 data Model {
@@ -62,7 +69,7 @@ fn Model.call_next(edit self) -> Int {
 }
 
 fn Model.begin(edit self, place: Int) {
-  @seats[place] = Seat { ..@seats[place], has_gone: true, stance: "normal" }
+  @seats[place] = Seat { ..@seats[place], has_gone: true, is_delaying: false, has_readied: false }
   @acting = @seats[place].name
   @note(:began(@seats[place].name))
 }
@@ -92,10 +99,10 @@ fn Model.take_step(edit self, step: Step, name: Str) -> Bool {
     :delay => {
       if @acting is not none or @seats.is_empty() { return false }
       place = @call_next()
-      @seats[place] = Seat { ..@seats[place], has_gone: true, stance: "delaying" }
+      @seats[place] = Seat { ..@seats[place], has_gone: true, is_delaying: true }
     }
     :step_in(from) => {
-      if @acting is not none or @seats[from].stance != "delaying" { return false }
+      if @acting is not none or not @seats[from].is_delaying { return false }
       up = @seats.find_where(seat => not seat.has_gone) else @seats.size
       var place: Int = from
       while place < up - 1 {
@@ -112,12 +119,12 @@ fn Model.take_step(edit self, step: Step, name: Str) -> Bool {
     }
     :ready => {
       place = @seats.find_where(seat => @acting == seat.name) else return false
-      if @seats[place].stance == "readied" { return false }
-      @seats[place].stance = "readied"
+      if @seats[place].has_readied { return false }
+      @seats[place].has_readied = true
     }
     :trigger(place) => {
-      if @seats[place].stance != "readied" { return false }
-      @seats[place].stance = "normal"
+      if not @seats[place].has_readied { return false }
+      @seats[place].has_readied = false
     }
     :move(place, direction) => {
       to = if direction is :up { place - 1 } else { place + 1 }
@@ -177,7 +184,8 @@ fn expect_same(fight: Encounter, model: Model) {
       name: combatant.name,
       initiative: combatant.initiative,
       has_gone: fight.has_gone(id),
-      stance: combatant.stance.name,
+      is_delaying: combatant.is_delaying,
+      has_readied: combatant.has_readied,
     }
   })
 

@@ -5,8 +5,6 @@
 import idmap { Id, IdMap }
 import ./effect { Effect, Lasts }
 
-pub type Stance = normal | delaying | readied
-
 pub type Direction = up | down
 
 pub data Combatant {
@@ -16,8 +14,9 @@ pub data Combatant {
   last_round: Size,
   turns_begun: Size = 0,
   turns_ended: Size = 0,
-  // It goes back to normal when the combatant's next turn begins.
-  stance: Stance = :normal,
+  // Both last until the combatant's next turn begins, so one who has readied can also be delaying.
+  is_delaying: Bool = false,
+  has_readied: Bool = false,
 }
 
 pub table Refusal   | message: Str {
@@ -82,6 +81,7 @@ pub type Encounter {
   claim every method except [add, remove, move, move_to, step_in] { @order == old @order }
   claim every method { counts_turns(old self, self) }
   claim every method { shares_out_turns(old self, self) }
+  claim every method except [ready, trigger] { keeps_readied_actions(old self, self) }
   claim every method { never_alters_an_effect(old self, self) }
   claim every method except [apply] { adds_no_effect(old self, self) }
 
@@ -121,7 +121,7 @@ spec fn counts_turns(before: Encounter, after: Encounter) -> Bool {
 
 // Whether a combatant may still take a turn in this round.
 spec fn is_owed_a_turn(combatant: Combatant, round: Int) -> Bool {
-  combatant.last_round < round or combatant.stance is :delaying
+  combatant.last_round < round or combatant.is_delaying
 }
 
 // Nobody gets two turns in a round, and nobody is passed over unless they chose to delay.
@@ -131,14 +131,22 @@ spec fn shares_out_turns(before: Encounter, after: Encounter) -> Bool {
       is_new_round = after.round > before.round
       was_owed = is_new_round or is_owed_a_turn(was, before.round)
       is_owed = is_owed_a_turn(now, after.round)
-      is_passed_over =
-        is_new_round and is_owed_a_turn(was, before.round) and was.stance is not :delaying
+      is_passed_over = is_new_round and is_owed_a_turn(was, before.round) and not was.is_delaying
       not is_passed_over
         and if begins_turn(before, after, id) {
           was_owed and not is_owed
         } else {
           is_owed == was_owed
         }
+    }
+  }
+}
+
+// A readied action is lost when its owner's next turn begins, and at no other time.
+spec fn keeps_readied_actions(before: Encounter, after: Encounter) -> Bool {
+  every id: Id<Combatant> {
+    if before.combatants.get(id) is some(was) and after.combatants.get(id) is some(now) {
+      now.has_readied == (was.has_readied and not begins_turn(before, after, id))
     }
   }
 }
@@ -296,14 +304,14 @@ pub fn Encounter.delay(edit self) -> Id<Combatant> {
   if @is_round_over() { @round += 1 }
   edit combatant = @combatants.at(id)
   combatant.last_round = @round
-  combatant.stance = :delaying
+  combatant.is_delaying = true
   id
 }
 
 // A combatant who is delaying takes its turn now, and keeps this place in later rounds.
 pub fn Encounter.step_in(edit self, id: Id<Combatant>) {
   require @combatants.has(id)
-  claim succeeds == (old @acting is none and (old @combatants).at(id).stance is :delaying)
+  claim succeeds == (old @acting is none and (old @combatants).at(id).is_delaying)
   claim if succeeds { @acting == id }
   claim moves_only(old self, self, id)
 
@@ -318,7 +326,7 @@ pub fn Encounter.step_in(edit self, id: Id<Combatant>) {
     }
   }
 
-  if @combatants.at(id).stance is not :delaying { fail Refusal.not_delaying }
+  if not @combatants.at(id).is_delaying { fail Refusal.not_delaying }
   if @acting is not none { fail Refusal.turn_under_way }
   gap = @order.find_where(other => not @has_gone(other)) else @order.size
 
@@ -332,18 +340,28 @@ pub fn Encounter.step_in(edit self, id: Id<Combatant>) {
 
 // Whoever is acting holds an action for later.
 pub fn Encounter.ready(edit self) {
+  claim @acting == old @acting
+  claim succeeds == (@acting is some(id) and not (old @combatants).at(id).has_readied)
+  claim every id in @order {
+    @combatants.at(id).has_readied == ((old @combatants).at(id).has_readied or @acting == id)
+  }
+
   id = @acting else fail Refusal.between_turns
-  if @combatants.at(id).stance is :readied { fail Refusal.already_readied }
-  @combatants.at(id).stance = :readied
+  if @combatants.at(id).has_readied { fail Refusal.already_readied }
+  @combatants.at(id).has_readied = true
 }
 
 // A readied action isn't a turn, so taking it ends nothing and moves nobody.
 pub fn Encounter.trigger(edit self, id: Id<Combatant>) {
   require @combatants.has(id)
   claim identical(@effects, old @effects) and @acting == old @acting and @order == old @order
+  claim succeeds == (old @combatants).at(id).has_readied
+  claim every other in @order {
+    @combatants.at(other).has_readied == ((old @combatants).at(other).has_readied and other != id)
+  }
 
-  if @combatants.at(id).stance is not :readied { fail Refusal.not_readied }
-  @combatants.at(id).stance = :normal
+  if not @combatants.at(id).has_readied { fail Refusal.not_readied }
+  @combatants.at(id).has_readied = false
 }
 
 // Swaps a combatant with its neighbor. That doesn't change who has gone in this round.
@@ -381,7 +399,8 @@ fn Encounter.give_turn(edit self, id: Id<Combatant>) {
   edit combatant = @combatants.at(id)
   combatant.last_round = @round
   combatant.turns_begun += 1
-  combatant.stance = :normal
+  combatant.is_delaying = false
+  combatant.has_readied = false
   @acting = id
   drop_expired(edit @effects, @combatants)
 }

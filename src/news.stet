@@ -16,9 +16,7 @@ pub fn of_change(before: Encounter, after: Encounter, headline: Str) -> List<Ann
   }
 
   lines.push(Announcement { kind: :action, text: headline })
-  if before.acting is none
-      and after.acting is some(id)
-      and before.combatants.at(id).stance is :readied {
+  if before.acting is none and after.acting is some(id) and before.combatants.at(id).has_readied {
     lines.push(Announcement {
       kind: :ending,
       text: "{after.name_of(id)}'s readied action is lost.",

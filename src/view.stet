@@ -10,6 +10,7 @@ import ./news
 
 const dim = Style { dim: true }
 const effect_style = Style { color: :yellow }
+const waiting_style = Style { color: :magenta }
 const usual_log_rows = 4
 
 // This runs again after every key, so it changes the state only inside handlers.
@@ -102,10 +103,8 @@ fn combatant_row(fight: Encounter, id: Id<Combatant>) {
   initiative = "{combatant.initiative}".pad_start(2)
   effects = fight.effects_on(id).map(effect => fight.effects.at(effect).name)
   var runs: List<Run> = [Run { text: combatant.name, style }]
-  if combatant.stance is not :normal {
-    runs.push(Run { text: "  {combatant.stance.name}", style: Style { color: :magenta } })
-  }
-
+  if combatant.is_delaying { runs.push(Run { text: "  delaying", style: waiting_style }) }
+  if combatant.has_readied { runs.push(Run { text: "  readied", style: waiting_style }) }
   runs.push(Run { text: "  {effects.join(", ")}", style: effect_style })
   ui.row(gap: 1, () => {
     ui.label("{mark} {initiative}", style: style)

@@ -293,6 +293,18 @@ test "a readied action is lost when its owner's next turn begins" {
   expect not table.screen.contains("Wizard  readied")
 }
 
+test "a readied action outlasts a delay, since no turn has begun" {
+  delayed = "{party} r     d"
+  expect after(delayed).screen.contains("18 Wizard  delaying  readied")
+  expect after("{delayed}  s").news()
+    == ["Wizard steps in, and the delayed turn begins.", "Wizard's readied action is lost."]
+
+  var table = after("{delayed} t")
+  expect table.news() == ["Wizard takes the readied action."]
+  table.press(" s")
+  expect table.news() == ["Wizard steps in, and the delayed turn begins."]
+}
+
 test "an action is readied only in a turn, and only once" {
   expect after("{party}r").screen.contains("Nobody's turn is under way.")
   expect after("{party} rr").screen.contains("An action is already readied.")
