@@ -81,6 +81,7 @@ pub type Encounter {
   claim every method except [add, remove, move, move_to, step_in] { @order == old @order }
   claim every method { counts_turns(old self, self) }
   claim every method { shares_out_turns(old self, self) }
+  claim every method except [delay] { delays_nobody(old self, self) }
   claim every method except [ready, trigger] { keeps_readied_actions(old self, self) }
   claim every method { never_alters_an_effect(old self, self) }
   claim every method except [apply] { adds_no_effect(old self, self) }
@@ -138,6 +139,16 @@ spec fn shares_out_turns(before: Encounter, after: Encounter) -> Bool {
         } else {
           is_owed == was_owed
         }
+    }
+  }
+}
+
+// Whoever is delaying may be passed over, so only `delay` may make a combatant do that.
+spec fn delays_nobody(before: Encounter, after: Encounter) -> Bool {
+  every id: Id<Combatant> {
+    if after.combatants.get(id) is some(now) {
+      was_delaying = before.combatants.get(id) is some(was) and was.is_delaying
+      now.is_delaying == (was_delaying and not begins_turn(before, after, id))
     }
   }
 }
@@ -268,6 +279,7 @@ pub fn Encounter.up_next(self) -> Id<Combatant>? {
 // A newcomer goes after everyone whose initiative is at least as high. If this round has already
 // passed that place, it waits for the next.
 pub fn Encounter.add(edit self, name: Str, initiative: Int) -> Id<Combatant> {
+  claim @acting == old @acting
   claim not (old @combatants).has(result) and @combatants.has(result)
   claim @order.without(@place_of(result)) == old @order
   claim @combatants.at(result).name == name and @combatants.at(result).initiative == initiative
@@ -297,7 +309,13 @@ pub fn Encounter.begin_turn(edit self) {
 // Whoever is up next puts off its turn, which doesn't begin. It may step in between later turns,
 // until its place comes round again.
 pub fn Encounter.delay(edit self) -> Id<Combatant> {
-  claim identical(@effects, old @effects)
+  claim identical(@effects, old @effects) and @acting == old @acting
+  claim succeeds == (@acting is none and not @order.is_empty())
+  claim if succeeds { result == (old self).up_next() and @has_gone(result) }
+  claim every id in @order {
+    @combatants.at(id).is_delaying
+      == ((old @combatants).at(id).is_delaying or (succeeds and id == result))
+  }
 
   if @acting is not none { fail Refusal.too_late_to_delay }
   id = @up_next() else fail Refusal.nobody_here
