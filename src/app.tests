@@ -196,7 +196,7 @@ fn expect_same(fight: Encounter, model: Model) {
 }
 
 fn expect_endings(lines: [Announcement], before: Model, after: Model) {
-  announced = lines.filter(line => line.kind is :ending and not line.text.contains("readied"))
+  announced = lines.filter(line => line.kind is :ending(_))
   gone = before.spells.filter(spell => not after.spells.any(kept => kept.name == spell.name))
   expect announced.map(line => line.text).sorted()
     == gone.map(spell => "{spell.title()} ends.").sorted()

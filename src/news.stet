@@ -3,13 +3,41 @@ import idmap { Id }
 import ./effect { Effect, Lasts }
 import ./encounter { Encounter }
 
-pub type Kind = round | action | ending | holding | undoing
+pub type Kind =
+  | round
+  | action
+  | ending(Id<Effect>)  // Two effects can read the same, so this says which one has ended.
+  | losing              // of a readied action
+  | holding
+  | undoing
 
 pub data Announcement { kind: Kind, text: Text }
+
+// Each effect that has ended has one line, which names it, and no other effect is said to end.
+pub spec fn announces_each_ending_once(
+  lines: [Announcement],
+  before: Encounter,
+  after: Encounter,
+) -> Bool {
+  names_each_ending(lines, before) and every id: Id<Effect> {
+    lines.count(line => line.kind == :ending(id))
+      == Int(before.effects.has(id) and not after.effects.has(id))
+  }
+}
+
+spec fn names_each_ending(lines: [Announcement], before: Encounter) -> Bool {
+  every line in lines {
+    if line.kind is :ending(id) {
+      before.effects.get(id) is some(effect) and line.text == "{title(before, effect)} ends."
+    }
+  }
+}
 
 // Endings are found by comparing the fight before and after a change, so that no kind of change can
 // end an effect in silence.
 pub fn of_change(before: Encounter, after: Encounter, headline: Str) -> List<Announcement> {
+  claim announces_each_ending_once(result, before, after)
+
   var lines = List<Announcement>()
   if after.round != before.round {
     lines.push(Announcement { kind: :round, text: "Round {after.round}" })
@@ -18,16 +46,26 @@ pub fn of_change(before: Encounter, after: Encounter, headline: Str) -> List<Ann
   lines.push(Announcement { kind: :action, text: headline })
   if before.acting is none and after.acting is some(id) and before.combatants.at(id).has_readied {
     lines.push(Announcement {
-      kind: :ending,
+      kind: :losing,
       text: "{after.name_of(id)}'s readied action is lost.",
     })
   }
 
-  for id in ended(before, after) {
-    lines.push(Announcement { kind: :ending, text: "{title(before, before.effects.at(id))} ends." })
+  gone = ended(before, after)
+  for at, id in gone {
+    invariant every other: Id<Effect> {
+      lines.count(line => line.kind == :ending(other)) == Int(gone[..at].has(other))
+    }
+
+    invariant names_each_ending(lines, before)
+
+    text = "{title(before, before.effects.at(id))} ends."
+    lines.push(Announcement { kind: :ending(id), text })
   }
 
   for id in after.effects.ids() {
+    invariant announces_each_ending_once(lines, before, after)
+
     if is_held(after, id) and not is_held(before, id) {
       effect = after.effects.at(id)
       text = "Time is up for {title(after, effect)}, but it's {time_left(after, effect)}."
@@ -39,6 +77,7 @@ pub fn of_change(before: Encounter, after: Encounter, headline: Str) -> List<Ann
 }
 
 fn ended(before: Encounter, after: Encounter) -> List<Id<Effect>> {
+  claim result.all_distinct(id => id)
   claim every id: Id<Effect> {
     result.has(id) == (before.effects.has(id) and not after.effects.has(id))
   }

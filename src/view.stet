@@ -181,9 +181,10 @@ fn log_panel(app: App, screen_columns: Size, screen_rows: Size) {
 }
 
 table color_of(kind: news.Kind) -> tui.Color {
-  :round   => :cyan
-  :action  => :usual
-  :ending  => :yellow
-  :holding => :magenta
-  :undoing => :red
+  :round     => :cyan
+  :action    => :usual
+  :ending(_) => :yellow
+  :losing    => :yellow
+  :holding   => :magenta
+  :undoing   => :red
 }
