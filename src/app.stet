@@ -20,23 +20,37 @@ pub type Dialog =
 // A change that can be undone.
 pub data Change { before: Encounter, headline: Text }
 
-pub data App {
-  fight: Encounter = Encounter.new(),
+// The fight and the log are read-only to the screen, so it can't change one without the other.
+pub type App {
+  pub readonly fight: Encounter = Encounter.new(),
   // These two get long, and are frozen because the whole App is copied for each key.
-  history: Frozen<List<Frozen<Change>>> = Frozen.of([]),
-  log: Frozen<List<Announcement>> = Frozen.of([]),
+  pub readonly history: Frozen<List<Frozen<Change>>> = Frozen.of([]),
+  pub readonly log: Frozen<List<Announcement>> = Frozen.of([]),
   // How many lines at the end of the log came from the latest change.
-  fresh_lines: Size = 0,
+  pub readonly fresh_lines: Size = 0,
   // The highlighted place in the order.
-  selected: Size = 0,
-  dialog: Dialog? = none,
+  pub selected: Size = 0,
+  pub dialog: Dialog? = none,
   // What has been typed in the dialog.
-  typed: Text = "",
+  pub typed: Text = "",
   // The highlighted row of the dialog's list.
-  choice: Size = 0,
+  pub choice: Size = 0,
   // Why the last key did nothing.
-  warning: Text = "",
+  pub warning: Text = "",
 }
+  // No announcement is ever erased, and those of the latest change are the ones marked as fresh.
+  claim every pub method { (old @log).value.is_prefix_of(@log.value) }
+  claim every pub method {
+    added = @log.size - old @log.size
+    @fresh_lines == if added > 0 { added } else { old @fresh_lines }
+  }
+
+  // Undoing the change that applied an effect takes it away, but that isn't an ending.
+  claim every pub method except [undo] {
+    news.announces_each_ending_once(@log.value[old @log.size..], old @fight, @fight)
+  }
+
+pub fn App.new() -> App { App {} }
 
 pub fn App.selected_combatant(self) -> Id<Combatant>? { @fight.order.get(@selected) }
 

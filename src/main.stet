@@ -30,7 +30,7 @@ fn run_on_screen(edit app: App) -> ui.Ending {
 
 fn main() -> u8 {
   _ = cli.read<Options>("tracker") catch e { return cli.report(e) }
-  var app = App {}
+  var app = App.new()
   ending = run_on_screen(edit app) catch e {
     return io.report(1, "tracker: can't use the terminal: {e}")
   }

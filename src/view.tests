@@ -5,7 +5,7 @@ const escape = "\x1b"
 
 type Table { app: App, session: ui.Session, screen: Text = "" }
 
-fn Table.new() -> Table { Table { app: App {}, session: ui.Session.new((80, 24)) } }
+fn Table.new() -> Table { Table { app: App.new(), session: ui.Session.new((80, 24)) } }
 
 fn Table.press(edit self, keys: Str) {
   @session.send_keys(keys, uses_alt: false)
