@@ -50,6 +50,17 @@ pub type App {
     news.announces_each_ending_once(@log.value[old @log.size..], old @fight, @fight)
   }
 
+  // Whatever changes the fight leaves one step to undo, which holds the fight as it was.
+  claim every pub method except [undo] {
+    if @history.size == old @history.size {
+      identical(@history, old @history) and identical(@fight, old @fight)
+    } else {
+      @history.value.last() is some(latest)
+        and identical(latest.before, old @fight)
+        and identical(@history.value[..@history.size - 1], (old @history).value)
+    }
+  }
+
 pub fn App.new() -> App { App {} }
 
 pub fn App.selected_combatant(self) -> Id<Combatant>? { @fight.order.get(@selected) }
@@ -75,6 +86,13 @@ fn App.perform(edit self, change: fn(edit Encounter) -> Text fails Refusal) {
 
 // Puts the fight back as it was before the latest change, with any effects that the change ended.
 pub fn App.undo(edit self) {
+  claim if (old @history).value.last() is some(undone) {
+    identical(@fight, undone.before)
+      and identical(@history.value, (old @history).value[..old @history.size - 1])
+  } else {
+    identical(@fight, old @fight)
+  }
+
   latest = @history.value.last() else return @warning.add("There's nothing to undo.")
   @announce([Announcement { kind: :undoing, text: "Undone: {latest.headline}" }])
   @replace_fight(latest.before)
@@ -151,6 +169,21 @@ fn acting_name(fight: Encounter) -> Str {
 }
 
 pub fn App.apply(edit self, draft: Draft) {
+  // It adds one effect, which is the draft.
+  claim @fight.effects.size() == old @fight.effects.size() + 1
+  claim every id: Id<Effect> {
+    if (old @fight).effects.has(id) {
+      @fight.effects.has(id)
+    } else if @fight.effects.get(id) is some(effect) {
+      draft == Draft {
+        name: effect.name,
+        caster: effect.caster,
+        target: effect.target,
+        lasts: effect.lasts,
+      }
+    }
+  }
+
   @close_dialog()
   @perform((edit fight) => {
     _ = fight.apply(draft.name, draft.caster, draft.target, draft.lasts)
@@ -161,6 +194,10 @@ pub fn App.apply(edit self, draft: Draft) {
 }
 
 pub fn App.dismiss(edit self, id: Id<Effect>) {
+  claim every other: Id<Effect> {
+    @fight.effects.has(other) == ((old @fight).effects.has(other) and other != id)
+  }
+
   @close_dialog()
   @perform((edit fight) => {
     headline = "{fight.effects.at(id).name} is dismissed."
