@@ -66,6 +66,8 @@ pub fn App.new() -> App { App {} }
 pub fn App.selected_combatant(self) -> Id<Combatant>? { @fight.order.get(@selected) }
 
 pub fn App.open(edit self, take dialog: Dialog) {
+  claim @dialog == old dialog and @choice == 0 and @typed.is_empty()
+
   @dialog = dialog
   @choice = 0
   @typed.clear()

@@ -70,6 +70,9 @@ fn confirm_quit(edit app: App) {
 
 // An input above a list of what matches it. Returns the highlighted row's position at Enter.
 fn pick(edit app: App, title: Str, placeholder: Str, choices: [Choice]) -> Size? {
+  claim if result is some(at) { at == app.choice and at < choices.size }
+  claim identical(app.fight, old app.fight)
+
   var picked: Size? = none
   ui.dialog(title, title, width: :fixed(76), () => {
     is_submitted = ui.text_input("search", edit app.typed, placeholder: placeholder)
@@ -98,7 +101,19 @@ fn pick(edit app: App, title: Str, placeholder: Str, choices: [Choice]) -> Size?
   picked
 }
 
+// This picker and the three below each claim to act on what the chosen row says, and to act just if
+// a row was chosen.
 fn choose_effect(edit app: App, target: Id<Combatant>) {
+  claim App.open.calls.size == Int(pick returned some(_))
+  claim before App.open(_, next) {
+    last pick(_, _, _, rows) returned some(row)
+      and next is :choosing_caster(chosen)
+      and chosen.name == rows[row].name
+      and news.duration(chosen.lasts, "the caster", "the target") == rows[row].detail
+      and chosen.target == target
+      and chosen.caster == ((old app.fight).acting else target)
+  }
+
   entries = catalog.effects_matching(app.typed)
   choices = entries.map(entry => Choice {
     name: entry.name,
@@ -117,6 +132,14 @@ fn choose_effect(edit app: App, target: Id<Combatant>) {
 }
 
 fn choose_caster(edit app: App, draft: Draft) {
+  claim App.open.calls.size == Int(pick returned some(_))
+  claim before App.open(_, next) {
+    last pick(_, _, _, rows) returned some(row)
+      and next is :choosing_duration(chosen)
+      and (old app.fight).name_of(chosen.caster) == rows[row].name
+      and chosen == Draft { ..draft, caster: chosen.caster }
+  }
+
   var casters = app.fight.order.filter(id => id != draft.caster)
   casters.insert(0, draft.caster)
   names = casters.map(id => "{app.fight.name_of(id)}")
@@ -128,6 +151,20 @@ fn choose_caster(edit app: App, draft: Draft) {
 }
 
 fn choose_duration(edit app: App, draft: Draft) {
+  claim App.apply.calls.size == Int(pick returned some(_))
+  claim before App.apply(_, chosen) {
+    last pick(_, _, _, rows) returned some(row)
+      and wording(old app, draft, chosen.lasts) == rows[row].name
+      and chosen == Draft { ..draft, lasts: chosen.lasts }
+  }
+
+  // Once a digit is typed, no number of rounds is applied but the one that was typed.
+  claim before App.apply(_, chosen) {
+    if chosen.lasts is :rounds(rounds) and (old app.typed).bytes.any(c => c.is_digit()) {
+      has_only_number((old app.typed).bytes, rounds)
+    }
+  }
+
   durations = durations_matching(app, draft)
   choices = durations.map(lasts => Choice { name: wording(app, draft, lasts) })
   title = "How long does {draft.name} last?"
@@ -151,6 +188,15 @@ fn durations_matching(app: App, draft: Draft) -> List<Lasts> {
   claim every lasts in result {
     if lasts is :rounds(rounds) and app.typed.bytes.any(c => c.is_digit()) {
       has_only_number(app.typed.bytes, rounds)
+    }
+  }
+
+  // What's read as a count offers that many rounds, if it can, and no other kind of duration.
+  claim if number_of_count(app.typed) is some(written) {
+    if parsed_int(written) is some(number) and 1 <= number <= Int.max_value() {
+      result is [:rounds(rounds)] and rounds == number
+    } else {
+      result.is_empty()
     }
   }
 
@@ -200,6 +246,15 @@ fn wording(app: App, draft: Draft, lasts: Lasts) -> Text {
 }
 
 fn choose_dismissal(edit app: App, combatant: Id<Combatant>) {
+  claim App.dismiss.calls.size == Int(pick returned some(_))
+  claim before App.dismiss(_, id) {
+    last pick(_, _, _, rows) returned some(row)
+      and (old app.fight).effects.get(id) is some(effect)
+      and (effect.caster == combatant or effect.target == combatant)
+      and news.title(old app.fight, effect) == rows[row].name
+      and news.time_left(old app.fight, effect) == rows[row].detail
+  }
+
   ids = app.fight.effects_on(combatant) + app.fight.effects_on_others(combatant)
   titles = ids.map(id => news.title(app.fight, app.fight.effects.at(id)))
   found = catalog.matches(app.typed, titles)
