@@ -32,24 +32,59 @@ pub data Seat {
   has_readied: Bool = false,
 }
 
-pub data Spell { name: Text, caster: Text, target: Text, lasts: Lasts, diary: List<Entry> = [] }
+pub data Spell {
+  number: Int,  // This tells apart two that read the same.
+  name: Text,
+  caster: Text,
+  target: Text,
+  lasts: Lasts,
+  diary: List<Entry> = [],
+}
 
 pub data Model {
   seats: List<Seat> = [],
   spells: List<Spell> = [],
+  spells_cast: Int = 0,
   round: Int = 0,
   acting: Text? = none,
 }
 
-fn Spell.is_over(self) -> Bool {
-  caster_turns = @diary.count(entry => entry == :began(@caster))
-  if caster_turns == 0 { return false }
+fn Spell.turns_of(self, role: effect.Role) -> Int {
+  @diary.count(entry => entry == :began(@who(role)))
+}
+
+fn Spell.is_time_up(self) -> Bool {
   match @lasts {
-    :until_start(role) => @diary.has(:began(@who(role)))
+    :until_start(role) => @turns_of(role) > 0
     :until_end(role) =>
       @diary.find(:began(@who(role))) is some(at) and @diary[at..].has(:ended(@who(role)))
-    :rounds(rounds) => caster_turns >= rounds
+    :rounds(rounds) => @turns_of(:caster) >= rounds
     :until_ended => false
+  }
+}
+
+fn Spell.is_over(self) -> Bool { @is_time_up() and @turns_of(:caster) > 0 }
+
+// How the duration reads before any of it has passed.
+pub fn Spell.duration(self) -> Text {
+  match @lasts {
+    :until_start(role) => "until the start of {@who(role)}'s next turn"
+    :until_end(role) => "until the end of {@who(role)}'s next turn"
+    :rounds(1) => "for 1 round"
+    :rounds(rounds) => "for {rounds.with_commas()} rounds"
+    :until_ended => "until it's ended by hand"
+  }
+}
+
+pub fn Spell.time_left(self) -> Text {
+  if @is_time_up() { return "held until {@caster}'s turn" }
+  match @lasts {
+    :until_end(role) if @turns_of(role) > 0 => "until the end of this turn"
+    :rounds(rounds) => match rounds - @turns_of(:caster) {
+      1 => "until the start of {@caster}'s next turn"
+      left => "for {left} more rounds"
+    }
+    else => @duration()
   }
 }
 
@@ -57,7 +92,17 @@ fn Spell.who(self, role: effect.Role) -> Text {
   if role is :caster { @caster } else { @target }
 }
 
-fn Spell.title(self) -> Text { "{@caster}'s {@name} on {@target}" }
+pub fn Spell.title(self) -> Text { "{@caster}'s {@name} on {@target}" }
+
+pub fn Model.spell(self, name: Str, caster: Place, target: Place, lasts: Lasts) -> Spell {
+  Spell {
+    number: @spells_cast,
+    name,
+    caster: @seats[caster].name,
+    target: @seats[target].name,
+    lasts,
+  }
+}
 
 fn Model.note(edit self, entry: Entry) {
   for edit spell in @spells { spell.diary.push(entry) }
@@ -98,8 +143,10 @@ fn Model.take_step(edit self, step: Step, name: Str) -> Bool {
       place = @call_next()
       @begin(place)
     }
-    :apply(caster, target, lasts) =>
-      @spells.push(Spell { name, caster: @seats[caster].name, target: @seats[target].name, lasts })
+    :apply(caster, target, lasts) => {
+      @spells.push(@spell(name, caster, target, lasts))
+      @spells_cast += 1
+    }
     :delay => {
       if @acting is not none or @seats.is_empty() { return false }
       place = @call_next()
@@ -171,15 +218,40 @@ fn expect_same(fight: Encounter, model: Model) {
 
   expect seats == model.seats and fight.round == model.round
   expect fight.acting.map(id => "{fight.name_of(id)}") == model.acting
-  titles = fight.effects.values.map(effect => news.title(fight, effect))
-  expect titles.sorted() == model.spells.map(spell => spell.title()).sorted()
+  effects = fight.effects.values.map(
+    effect => "{news.title(fight, effect)} {news.time_left(fight, effect)}"
+  )
+  expect effects.sorted()
+    == model.spells.map(spell => "{spell.title()} {spell.time_left()}").sorted()
 }
 
-fn expect_endings(lines: [Announcement], before: Model, after: Model) {
-  announced = lines.filter(line => line.kind is :ending(_))
-  gone = before.spells.filter(spell => not after.spells.any(kept => kept.name == spell.name))
-  expect announced.map(line => line.text).sorted()
-    == gone.map(spell => "{spell.title()} ends.").sorted()
+// What a step has to announce besides itself and a new round.
+fn consequences(before: Model, after: Model) -> List<Text> {
+  var lines = List<Text>()
+  for was in before.spells {
+    if after.spells.first_where(spell => spell.number == was.number) is some(now) {
+      if now.is_time_up() and not was.is_time_up() {
+        lines.push("Time is up for {now.title()}, but it's held until {now.caster}'s turn.")
+      }
+    } else {
+      lines.push("{was.title()} ends.")
+    }
+  }
+
+  for seat in before.seats {
+    if seat.has_readied and before.acting != seat.name and after.acting == seat.name {
+      lines.push("{seat.name}'s readied action is lost.")
+    }
+  }
+
+  lines
+}
+
+fn expect_news(lines: [Announcement], before: Model, after: Model) {
+  announced = lines.filter(line => line.kind is not :round | :action).map(line => line.text)
+  expect announced.sorted() == consequences(before, after).sorted()
+  rounds = lines.filter(line => line.kind is :round).map(line => line.text)
+  expect rounds == if after.round > before.round { ["Round {after.round}"] } else { [] }
 }
 
 // The chosen steps, with an advance for each press, in a fight that starts with four combatants.
@@ -206,7 +278,7 @@ pub fn Referee.follow(edit self, step: Step, name: Str, app: App) {
     is_accepted = @model.take_step(step, name)
     expect app.warning.is_empty() == is_accepted
     if is_accepted { @earlier.push(before) }
-    expect_endings(app.log.value[@logged..], before, @model)
+    expect_news(app.log.value[@logged..], before, @model)
   }
 
   @logged = app.log.size
