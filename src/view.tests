@@ -1,9 +1,11 @@
 // These tests type into the view, with no terminal.
+import random
 import unicode
+import ./model { Model, Referee, Spell, Step, whole_fight }
 
 const escape = "\x1b"
 
-type Table { app: App, session: ui.Session, screen: Text = "" }
+type Table { app: App, session: ui.Session, screen: Text = "", highlighted: Text = "" }
 
 fn Table.new() -> Table { Table { app: App.new(), session: ui.Session.new((80, 24)) } }
 
@@ -12,6 +14,7 @@ fn Table.press(edit self, keys: Str) {
   edit app = @app
   frame = @session.render((edit provider) => with ui.View = edit provider { show(edit app) })
   @screen = frame.text()
+  @highlighted = ui.highlighted_text(frame)
 }
 
 fn Table.names(self) -> Text {
@@ -423,4 +426,143 @@ test "no keys break the screen, at any size" (choices: List<u8>, columns: u8, ro
     table.press(any_keys[choice % any_keys.size])
     expect table.app.selected_combatant() is not none or table.app.fight.order.is_empty()
   }
+}
+
+// The rest of this file plays random fights by keys alone, as a game master who knows what they
+// want and reads the screen to find it. The model is told only what was wanted.
+
+const home = "\x1b[H"
+
+// These suggest different durations. "Hold" isn't in the catalog, but finds two that are.
+const spell_names = ["Bless", "Shield", "Hex", "Guiding Bolt", "Shocking Grasp", "Command", "Hold"]
+
+// Names that are alike, so that a few letters find several.
+const kinds = ["Orc", "Ogre", "Troll"]
+
+// Some of a row's letters, or often none, so that the row has to be found in lists of every length.
+fn some_letters(row: Str, edit rng: random.Rng) -> Text {
+  var letters = ""
+  share = rng.below(3)
+  for c in row.bytes {
+    if c.is_letter() and rng.below(8) < share { letters.push(c) }
+  }
+
+  letters
+}
+
+// The open picker's highlighted row, with one space between its words.
+fn Table.row(self) -> Text { @highlighted.words().list().join(" ") }
+
+// Goes down the open picker to the first row that's wanted, which has to be there, and chooses it.
+fn Table.choose_where(edit self, is_wanted: fn(Str) -> Bool) {
+  while not is_wanted(@row()) {
+    above = @app.choice
+    @press(down)
+    expect @app.choice > above
+  }
+
+  @press("\r")
+}
+
+// A row that's too long for the picker is cut short.
+fn Table.choose(edit self, search: Str, wanted: Str) {
+  @press(search)
+  @choose_where(
+    row => row == wanted or (row.strip_suffix("…") is some(cut) and wanted.starts_with(cut))
+  )
+}
+
+// The keys that select a place in the order.
+fn select(place: Int) -> Text { "{home}{down.repeat(place)}" }
+
+fn Table.cast(edit self, spell: Spell, suggested_caster: Str, edit rng: random.Rng) {
+  @press("a{if spell.name == "Hold" { spell.name } else { spell.name[..3] }}")
+  @choose_where(row => ["until", "for"].any(word => row.starts_with("{spell.name} {word} ")))
+  expect @row() == suggested_caster
+  @choose(some_letters(spell.caster, edit rng), spell.caster)
+  search = match spell.lasts {
+    :rounds(rounds) if rounds != 10 => "{rounds}"
+    else => some_letters(spell.duration(), edit rng)
+  }
+
+  @choose(search, spell.duration())
+  expect @news() == ["{spell.caster} puts {spell.name} on {spell.target}, {spell.duration()}."]
+}
+
+fn dismissal_row(spell: Spell) -> Text { "{spell.title()} {spell.time_left()}" }
+
+fn Table.take_step(edit self, step: Step, name: Str, model: Model, edit rng: random.Rng) {
+  match step {
+    :add(initiative) => @press("n{name} {initiative}\r\r")
+    :advance(_) => @press(" ")
+    :delay => @press("d")
+    :ready => @press("r")
+    :undo => @press("u")
+    :step_in(place) => @press("{select(place)}s")
+    :trigger(place) => @press("{select(place)}t")
+    :remove(place) => @press("{select(place)}x")
+    :move(place, direction) => @press("{select(place)}{if direction is :up { "<" } else { ">" }}")
+    :apply(caster, target, lasts) => {
+      spell = model.spell(name, caster, target, lasts)
+      @press(select(target))
+      @cast(spell, model.acting else spell.target, edit rng)
+    }
+    :dismiss(at) => {
+      spell = model.spells[at]
+      through = if rng.below(2) == 0 { spell.caster } else { spell.target }
+      place = model.seats.find_where(seat => seat.name == through) else panic("both are present")
+      @press("{select(place)}e")
+      @choose(some_letters(spell.title(), edit rng), dismissal_row(spell))
+    }
+  }
+}
+
+test "a fight that's played through the keys and pickers agrees with the model" (
+  chosen: List<Step>,
+  seed: u64,
+) {
+  set_time_limit(120s)
+  var table = Table.new(), referee = Referee {}, rng = random.new(seed)
+  table.session.resize((100, 40))
+  for number, step in whole_fight(chosen) {
+    model = referee.model
+    if not model.can_select(step) { continue }
+
+    // Nobody can choose between two rows that read the same.
+    if step is :dismiss(at)
+        and model.spells.count(spell => dismissal_row(spell) == dismissal_row(model.spells[at]))
+          > 1 {
+      continue
+    }
+
+    name = if step is :apply(_, _, _) {
+      "{spell_names[rng.below(spell_names.size)]}"
+    } else {
+      "{kinds[number % kinds.size]} {number}"
+    }
+
+    table.take_step(step, name, model, edit rng)
+    referee.follow(step, name, table.app)
+    expect table.app.dialog is none
+
+    // The log can take half of the screen's rows.
+    expect table.news().last_items(20).all(line => table.screen.contains(line))
+  }
+}
+
+test "a row that had to be scrolled to is the one that's acted on" {
+  var table = after("n{"Goblin 10\r".repeat(12)}\r")
+  for caster in ["Goblin 12", "Goblin 9", "Goblin 10"] {
+    for _ in 0..4 {
+      table.press("ahex\r")
+      table.choose("", caster)
+      table.press("\r")
+      expect table.news() == ["{caster} puts Hex on Goblin, until it's ended by hand."]
+    }
+  }
+
+  table.press("e")
+  table.choose("", "Goblin 10's Hex on Goblin until it's ended by hand")
+  expect table.news() == ["Hex is dismissed.", "Goblin 10's Hex on Goblin ends."]
+  expect table.effects().size == 11
 }
