@@ -1,5 +1,5 @@
 // Compares the tracker with the plain model, on random fights.
-import ./model { Model, Referee, Step, whole_fight }
+import ./model { Model, Referee, Step, drawn_steps, whole_fight }
 
 fn App.take_step(edit self, step: Step, name: Str, model: Model) {
   order = @fight.order
@@ -25,7 +25,7 @@ fn App.take_step(edit self, step: Step, name: Str, model: Model) {
   }
 }
 
-test "the tracker agrees with the model, and announces each ending once" (chosen: List<Step>) {
+fn play(chosen: [Step]) {
   var app = App.new(), referee = Referee {}
   for number, step in whole_fight(chosen) {
     if not referee.model.can_select(step) { continue }
@@ -33,4 +33,12 @@ test "the tracker agrees with the model, and announces each ending once" (chosen
     app.take_step(step, "N{number}", referee.model)
     referee.follow(step, "N{number}", app)
   }
+}
+
+test "the tracker agrees with the model, and announces each ending once" (chosen: List<Step>) {
+  play(chosen)
+}
+
+test "the tracker agrees with the model through a long fight" (seed: u64) {
+  play(drawn_steps(seed, 150))
 }

@@ -1,5 +1,6 @@
 // A plain model of the tracker, which was written from SPEC.md and NOTES.md. The model counts no
 // turns. It keeps a diary of them, and reads it to see whether an effect is over.
+import random
 import ./app { App }
 import ./effect { Lasts }
 import ./encounter { Direction, Encounter }
@@ -263,6 +264,33 @@ pub fn whole_fight(chosen: [Step]) -> List<Step> {
 
   // Two quiet rounds at the end let the effects that are left run out.
   steps.grow_by(16, :advance(1))
+  steps
+}
+
+// Generated lists are short, so this draws fights that last for many rounds. Most steps are turns
+// and spells, so that effects overlap and live to run out.
+pub fn drawn_steps(seed: u64, count: Size) -> List<Step> {
+  var rng = random.new(seed), steps = List<Step>()
+  for _ in 0..count {
+    place = Place(rng.below(5))
+    role = if rng.below(2) == 0 { effect.Role.caster } else { :target }
+    durations: List<Lasts> = [:until_start(role), :until_end(role), :rounds(1 + rng.below(3))]
+    lasts = durations.get(rng.below(7) / 2) else :until_ended
+    steps.push(match rng.below(24) {
+      0..=5 => :advance(1 + rng.below(3))
+      6..=10 => :apply(Place(rng.below(4)), place, lasts)
+      11 | 12 => :delay
+      13..=15 => :step_in(place)
+      16 => :ready
+      17 => :trigger(place)
+      18 | 19 => :move(place, if rng.below(2) == 0 { :up } else { :down })
+      20 => :add(rng.below(3))
+      21 => :remove(place)
+      22 => :dismiss(place)
+      else => :undo
+    })
+  }
+
   steps
 }
 

@@ -1,7 +1,7 @@
 // These tests type into the view, with no terminal.
 import random
 import unicode
-import ./model { Model, Referee, Spell, Step, whole_fight }
+import ./model { Model, Referee, Spell, Step, drawn_steps, whole_fight }
 
 const escape = "\x1b"
 
@@ -76,7 +76,10 @@ test "a refusal is shown until the next key" {
 test "the log scrolls back, and returns to its end when there's news" {
   var table = after("{party}     [[")
   expect table.screen.contains("Wizard joins at initiative 18.")
-  table.press(" ")
+  table.press("]]")
+  expect table.screen.contains("Cleric's turn begins.")
+    and not table.screen.contains("Wizard joins")
+  table.press("[[ ")
   expect table.screen.contains("Cleric's turn ends.")
 }
 
@@ -517,11 +520,7 @@ fn Table.take_step(edit self, step: Step, name: Str, model: Model, edit rng: ran
   }
 }
 
-test "a fight that's played through the keys and pickers agrees with the model" (
-  chosen: List<Step>,
-  seed: u64,
-) {
-  set_time_limit(120s)
+fn play_by_keys(chosen: [Step], seed: u64) {
   var table = Table.new(), referee = Referee {}, rng = random.new(seed)
   table.session.resize((100, 40))
   for number, step in whole_fight(chosen) {
@@ -548,6 +547,20 @@ test "a fight that's played through the keys and pickers agrees with the model" 
     // The log can take half of the screen's rows.
     expect table.news().last_items(20).all(line => table.screen.contains(line))
   }
+}
+
+test "a fight that's played through the keys and pickers agrees with the model" (
+  chosen: List<Step>,
+  seed: u64,
+) {
+  set_time_limit(120s)
+  play_by_keys(chosen, seed)
+}
+
+test "a long fight that's played by keys agrees with the model" {
+  set_time_limit(120s)
+  seed = u64(each(0..4))
+  play_by_keys(drawn_steps(seed, 150), seed)
 }
 
 test "a row that had to be scrolled to is the one that's acted on" {
