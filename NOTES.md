@@ -41,5 +41,6 @@
 - A readied action isn't a turn, and doesn't move anyone. It's lost when its owner's next turn begins,
   so it outlasts a delay.
 - Removing whoever is acting leaves the fight between turns.
-- Undo adds a line to the announcements, and erases none.
+- Undo adds a line to the announcements, and erases none. Taking back an effect that way isn't an
+  ending, and one that undo brings back is announced again when it next ends.
 - `q` asks first if there are any combatants. Ctrl-C doesn't ask.

@@ -36,20 +36,43 @@ and its duration can be a number of rounds, typed as `3`, `3r` or `for 3 rounds`
 
 ## What's proved
 These hold for every change that can be made to an encounter (src/encounter.stet):
-- An effect that lasts until the start of its caster's next turn ends exactly as that turn begins,
-  and no effect ends before its caster has begun a later turn. The exceptions are the next two.
+- An effect that lasts until the start or the end of its caster's next turn ends exactly then. One
+  of N rounds ends as its caster begins the Nth turn after it was applied, and one that lasts until
+  it's ended by hand never runs out.
+- An effect that's timed by its target's next turn ends exactly at that turn's start or end, or if
+  its caster hasn't begun a turn by then, as the caster does.
+- No effect ends before its caster has begun a later turn. The only exceptions to these three rules
+  are the next two.
 - Removing a combatant ends every effect that it cast or bore, and no other.
 - Ending an effect by hand ends just that one.
 - Every active effect has one caster and one target, and both are in the encounter.
+- The order lists everyone once, by initiative. A newcomer, a move and stepping in each put the
+  combatant where NOTES.md says, and leave the others in order. Which initiative a combatant has
+  after a move is only tested.
 - Nobody gets two turns in a round, and no new round starts while someone is still owed a turn,
-  unless they chose to delay. Whether a newcomer is owed one in the round it joins is only tested.
+  unless they chose to delay. A newcomer is owed one unless the round has passed its place.
+- A readied action lasts until it's taken, or its owner's next turn begins.
 
-And at the question of how long an effect lasts (src/dialogs.stet):
-- Once a digit is typed, no number of rounds is offered but the one that was typed. That each way of
-  writing a count is understood, and that Enter applies what's offered, are only tested.
+These hold for everything that the screen can do to the fight (src/app.stet):
+- Each effect that ends gets exactly one line in the announcements, no other effect is said to end,
+  and no line is erased. Undoing the change that applied an effect isn't counted as an ending. The
+  words that name the effect, and that the line is drawn, are only tested.
+- Every change can be undone, and undo puts the fight back exactly as it was.
+
+And in the lists that open over the screen (src/dialogs.stet):
+- Choosing a row acts on the effect, the caster or the duration that the row names, and keeps what
+  was chosen before it. Which rows are offered, their wording, that the highlight is drawn on the
+  row that Enter chooses, and that no two combatants have one name are only tested.
+- Once a digit is typed, no number of rounds is offered or applied but the one that was typed. What's
+  read as a count offers just that many rounds, or nothing if it's out of range. That each way of
+  writing a count is read as one is only tested.
+
+The proofs don't rule out a panic, which cancels the key that caused it. That the screen only names
+combatants and effects that are present is checked at run time.
 
 ## What's only tested
-The exact moment at which the other durations end, places in the order, readied actions, undo, and
-that each ending is announced once are compared with a plain model on random fights. The search,
-the keys and the screen have example tests, and the screen also gets random keys. That the screen
-only names combatants who are present is checked at run time.
+Random fights, short and long, are compared with a plain model (src/model.tests). They're played
+directly, and also by keys alone, by a player who finds each row by reading the screen. That tests
+what each key does to the fight, the time that an effect is said to have left, and the announcements
+of held effects, lost readied actions and new rounds. The search's ranking, the layout, scrolling and
+quitting have example tests, and the screen also gets random keys at random sizes.
