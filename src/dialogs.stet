@@ -236,7 +236,6 @@ fn number_of_count(typed: Str) -> Str? {
   opening = unicode.trim(typed[..start]).lower_ascii()
   unit = unicode.trim(typed[last + 1..]).lower_ascii()
   if opening is not "" | "for" or not "rounds".starts_with(unit) { return none }
-  prove not typed.bytes[last + 1..].any(c => c.is_digit())
   prove not typed.bytes[..start].any(c => c == '-')
   typed[start..last + 1]
 }
