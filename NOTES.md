@@ -38,8 +38,8 @@
 - Stepping in puts a combatant just before whoever was up, for later rounds too. After a round's
   last turn it still counts as that round. In the next round it uses up that round's turn.
 - A delayed turn is lost if the combatant's place comes round first, and it's then up as usual.
-- A readied action isn't a turn, and doesn't move anyone. It's lost when its owner's next turn begins,
-  so it outlasts a delay.
+- A readied action isn't a turn, and doesn't move anyone. It's lost when its owner's next turn
+  begins, so it outlasts a delay.
 - Removing whoever is acting leaves the fight between turns.
 - Undo adds a line to the announcements, and erases none. Taking back an effect that way isn't an
   ending, and one that undo brings back is announced again when it next ends.

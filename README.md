@@ -63,9 +63,9 @@ And in the lists that open over the screen (src/dialogs.stet):
 - Choosing a row acts on the effect, the caster or the duration that the row names, and keeps what
   was chosen before it. Which rows are offered, their wording, that the highlight is drawn on the
   row that Enter chooses, and that no two combatants have one name are only tested.
-- Once a digit is typed, no number of rounds is offered or applied but the one that was typed. What's
-  read as a count offers just that many rounds, or nothing if it's out of range. That each way of
-  writing a count is read as one is only tested.
+- Once a digit is typed, no number of rounds is offered or applied but the one that was typed.
+  What's read as a count offers just that many rounds, or nothing if it's out of range. That each
+  way of writing a count is read as one is only tested.
 
 The proofs don't rule out a panic, which cancels the key that caused it. That the screen only names
 combatants and effects that are present is checked at run time.
@@ -74,5 +74,5 @@ combatants and effects that are present is checked at run time.
 Random fights, short and long, are compared with a plain model (src/model.tests). They're played
 directly, and also by keys alone, by a player who finds each row by reading the screen. That tests
 what each key does to the fight, the time that an effect is said to have left, and the announcements
-of held effects, lost readied actions and new rounds. The search's ranking, the layout, scrolling and
-quitting have example tests, and the screen also gets random keys at random sizes.
+of held effects, lost readied actions and new rounds. The search's ranking, the layout, scrolling
+and quitting have example tests, and the screen also gets random keys at random sizes.
