@@ -198,6 +198,23 @@ test "a newcomer is placed by the order as it now stands" {
   expect fight.names() == "Cy Al Di Bo"
 }
 
+test "a newcomer isn't passed over for landing above someone who went and was moved down" {
+  var (fight, al, _, cy) = trio()
+  _ = fight.add("Di", 5)
+  _ = fight.play(1)
+  for _ in 0..2 { fight.move(al, :down) }
+  fight.remove(cy)
+
+  // Bo is either up or acting, so the round hasn't come down to 15.
+  is_bo_acting = each(false, true)
+  if is_bo_acting { fight.begin_turn() }
+  _ = fight.add("New", 15)
+  expect fight.names() == "Bo New Al Di"
+  if not is_bo_acting { fight.begin_turn() }
+  fight.end_turn()
+  expect fight.play(3) == "New1 Di1 Bo2"
+}
+
 test "nobody moves off either end" {
   var (fight, al, _, cy) = trio()
   expect fight.move(al, :up) fails :nobody_to_pass
