@@ -81,6 +81,7 @@ pub type Encounter {
   claim every method except [add, remove, move, move_to, step_in] { @order == old @order }
   claim every method { counts_turns(old self, self) }
   claim every method { shares_out_turns(old self, self) }
+  claim every method { passes_over_no_newcomer(old self, self) }
   claim every method except [delay] { delays_nobody(old self, self) }
   claim every method except [ready, trigger] { keeps_readied_actions(old self, self) }
   claim every method { never_alters_an_effect(old self, self) }
@@ -139,6 +140,20 @@ spec fn shares_out_turns(before: Encounter, after: Encounter) -> Bool {
         } else {
           is_owed == was_owed
         }
+    }
+  }
+}
+
+// The round has yet to reach every place below someone who is acting or still to go, so whoever
+// joins there has a turn in it.
+spec fn passes_over_no_newcomer(before: Encounter, after: Encounter) -> Bool {
+  every place, id in after.order {
+    if not before.combatants.has(id) and after.round > 0 {
+      every above in after.order[..place] {
+        if after.acting == above or after.combatants.at(above).last_round < after.round {
+          is_owed_a_turn(after.combatants.at(id), after.round)
+        }
+      }
     }
   }
 }
