@@ -29,7 +29,8 @@
 - The suggested caster is whoever is acting, or between turns the target. The suggested durations
   follow fifth-edition D&D where it gives one in turns or minutes.
 - A tie in initiative goes to whoever was added first.
-- A newcomer who lands just above someone who has gone in this round waits for the next round.
+- A newcomer who lands just above someone who has gone in this round waits for the next round,
+  unless someone higher up is acting or is still to go.
 - A name that's taken, in any case, gets a number, as in Goblin 2.
 - Moving a combatant doesn't change whether it has gone in this round. One that hasn't, and is moved
   above the turn that's under way, goes next.

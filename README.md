@@ -50,7 +50,8 @@ These hold for every change that can be made to an encounter (src/encounter.stet
   combatant where NOTES.md says, and leave the others in order. Which initiative a combatant has
   after a move is only tested.
 - Nobody gets two turns in a round, and no new round starts while someone is still owed a turn,
-  unless they chose to delay. A newcomer is owed one unless the round has passed its place.
+  unless they chose to delay. A newcomer is owed one unless everyone above it has finished or
+  delayed, and whoever is just below it has gone too.
 - A readied action lasts until it's taken, or its owner's next turn begins.
 
 These hold for everything that the screen can do to the fight (src/app.stet):

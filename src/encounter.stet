@@ -300,14 +300,25 @@ pub fn Encounter.add(edit self, name: Str, initiative: Int) -> Id<Combatant> {
   claim @combatants.at(result).name == name and @combatants.at(result).initiative == initiative
   claim every id in @order[@place_of(result) + 1..] { @combatants.at(id).initiative < initiative }
   claim is_owed_a_turn(@combatants.at(result), @round)
-    == (@round > 0 and not (@order.get(@place_of(result) + 1) is some(next) and @has_gone(next)))
+    == (@round > 0
+      and not (@order.get(@place_of(result) + 1) is some(next)
+        and @has_gone(next)
+        and @order[..@place_of(result)].all(above => @has_gone(above) and @acting != above)))
 
   place = @order.find_where(id => @combatants.at(id).initiative < initiative) else @order.size
-  waits = @round == 0 or (@order.get(place) is some(follower) and @has_gone(follower))
+  waits = @round == 0 or @has_round_passed(place)
   last_round = if waits { @round } else { @round - 1 }
   newcomer = @combatants.add(Combatant { name, initiative, last_round })
   @order.insert(place, newcomer)
   newcomer
+}
+
+// Whether the round has passed the gap just above this place. That its holder has gone isn't
+// enough, since it may have gone higher up and then been moved.
+fn Encounter.has_round_passed(self, place: Size) -> Bool {
+  @order.get(place) is some(holder)
+    and @has_gone(holder)
+    and @order[..place].all(above => @has_gone(above) and @acting != above)
 }
 
 // Begins the turn of whoever is up next.

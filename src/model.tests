@@ -134,7 +134,12 @@ fn Model.take_step(edit self, step: Step, name: Str) -> Bool {
   match step {
     :add(initiative) => {
       place = @seats.count(seat => seat.initiative >= initiative)
-      has_gone = @round == 0 or (place < @seats.size and @seats[place].has_gone)
+      reached = @seats.find_where(seat => not seat.has_gone or @acting == seat.name)
+      has_gone = @round == 0 or match reached {
+        some(at) => place < at or (place == at and @seats[at].has_gone)
+        none => place < @seats.size
+      }
+
       @seats.insert(place, Seat { name, initiative, has_gone })
     }
     :advance(_) => if @acting.take() is some(actor) {
