@@ -255,6 +255,14 @@ test "an effect that's held past its time is announced once as that, and again a
   expect table.news().last() == "Wizard's Vicious Mockery on Orc ends."
 }
 
+test "of two copies of a spell, the one that will be held can be told from the other" {
+  // One copy is cast before the wizard's turn and one in it, so only the second will be held.
+  var table = after("{party}{down}agrasp\rwi\r\r agrasp\r\r\r")
+  expect table.effects()[0] != table.effects()[1]
+  table.press("  ")
+  expect table.effects() == ["Wizard's Shocking Grasp on Orc held until Wizard's turn"]
+}
+
 test "the order shows what's on everyone, and the side shows the selected one's effects in full" {
   var table = after("{party} {down}arof\r\r\raprone\rcl\r\r")
   expect table.screen.contains("12 Orc  Prone, Ray of Frost")
