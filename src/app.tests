@@ -25,13 +25,28 @@ fn App.take_step(edit self, step: Step, name: Str, model: Model) {
   }
 }
 
+// What an effect is said to have left tells when it will end. So if it's the same for two of a
+// caster's effects, it stays the same until they run out together.
+fn expect_alike_to_stay_alike(before: Encounter, after: Encounter) {
+  var fates = Map<(Id<Combatant>, Text), Text?>()
+  for id in before.effects.ids() {
+    effect = before.effects.at(id)
+    fate = after.effects.get(id).map(kept => news.time_left(after, kept))
+    expect fates.get_or_insert((effect.caster, news.time_left(before, effect)), fate) == fate
+  }
+}
+
 fn play(chosen: [Step]) {
   var app = App.new(), referee = Referee {}
   for number, step in whole_fight(chosen) {
     if not referee.model.can_select(step) { continue }
     app.warning.clear()
+    before = app.fight
     app.take_step(step, "N{number}", referee.model)
     referee.follow(step, "N{number}", app)
+    if step is not :remove(_) | :dismiss(_) | :undo {
+      expect_alike_to_stay_alike(before, app.fight)
+    }
   }
 }
 

@@ -534,14 +534,6 @@ fn play_by_keys(chosen: [Step], seed: u64) {
   for number, step in whole_fight(chosen) {
     model = referee.model
     if not model.can_select(step) { continue }
-
-    // Nobody can choose between two rows that read the same.
-    if step is :dismiss(at)
-        and model.spells.count(spell => dismissal_row(spell) == dismissal_row(model.spells[at]))
-          > 1 {
-      continue
-    }
-
     name = if step is :apply(_, _, _) {
       "{spell_names[rng.below(spell_names.size)]}"
     } else {
