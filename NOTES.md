@@ -13,7 +13,7 @@
 
 ## Other rules
 - An effect that's timed by its target's turn is held until its caster has begun a later turn. If
-  its time is up sooner, that's announced.
+  its time is up sooner, that's announced. While it may be held, its time left says so.
 - Removing its caster or target, or ending it by hand, ends an effect at once. That isn't running
   out, so rule 2 doesn't hold it.
 - Delaying doesn't begin a turn, so effects that wait for that turn last until it does begin.

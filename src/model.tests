@@ -80,13 +80,20 @@ pub fn Spell.duration(self) -> Text {
 pub fn Spell.time_left(self) -> Text {
   if @is_time_up() { return "held until {@caster}'s turn" }
   match @lasts {
-    :until_end(role) if @turns_of(role) > 0 => "until the end of this turn"
+    :until_end(role) if @turns_of(role) > 0 => "until the end of this turn{@hold(role)}"
+    :until_start(role) | :until_end(role) => "{@duration()}{@hold(role)}"
     :rounds(rounds) => match rounds - @turns_of(:caster) {
       1 => "until the start of {@caster}'s next turn"
       left => "for {left} more rounds"
     }
     else => @duration()
   }
+}
+
+// Someone else's turn can't end a spell whose caster hasn't begun a turn since casting it.
+fn Spell.hold(self, role: effect.Role) -> Text {
+  if @who(role) == @caster or @turns_of(:caster) > 0 { return "" }
+  ", but at least until {@caster}'s next turn"
 }
 
 fn Spell.who(self, role: effect.Role) -> Text {

@@ -110,11 +110,16 @@ pub fn time_left(fight: Encounter, effect: Effect) -> Text {
   target = fight.combatants.at(effect.target)
   if effect.is_time_up(fight.combatants) { return "held until {caster.name}'s turn" }
   caster_turns = caster.turns_begun - effect.caster_turns
-  match effect.lasts {
+  left = match effect.lasts {
     :until_end(:caster) if caster_turns > 0 => "until the end of this turn"
     :until_end(:target) if target.turns_begun > effect.target_turns => "until the end of this turn"
     :rounds(rounds) if rounds - caster_turns > 1 => "for {rounds - caster_turns} more rounds"
     :rounds(_) => duration(:until_start(:caster), caster.name, target.name)
     else => duration(effect.lasts, caster.name, target.name)
   }
+
+  may_be_held = effect.lasts is :until_start(:target) | :until_end(:target)
+    and effect.target != effect.caster
+    and caster_turns == 0
+  if may_be_held { "{left}, but at least until {caster.name}'s next turn" } else { left }
 }

@@ -245,7 +245,9 @@ test "nothing is applied without a caster and a duration, or after Esc" {
 
 test "an effect that's held past its time is announced once as that, and again as it ends" {
   var table = after("{party} {down}avic\r\r\r  ")
-  expect table.effects() == ["Wizard's Vicious Mockery on Orc until the end of this turn"]
+  expect table.effects() == [
+    "Wizard's Vicious Mockery on Orc until the end of this turn, but at least until Wizard's next turn",
+  ]
   table.press(" ")
   expect table.news().last()
     == "Time is up for Wizard's Vicious Mockery on Orc, but it's held until Wizard's turn."
