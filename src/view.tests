@@ -581,3 +581,17 @@ test "a row that had to be scrolled to is the one that's acted on" {
   expect table.news() == ["Hex is dismissed.", "Goblin 10's Hex on Goblin ends."]
   expect table.effects().size == 11
 }
+
+test "a long row in a picker isn't cut short" {
+  table = after("nAncient Red Dragon 18\rHobgoblin Captain 12\r\r {down}afri\r\r\re")
+  expect table.row()
+    == "Ancient Red Dragon's Frightened on Hobgoblin Captain "
+      + "until the start of Ancient Red Dragon's next turn"
+}
+
+test "a picker's highlight stays in view on a short screen" {
+  var table = after(party)
+  table.session.resize((80, 10))
+  table.press("a{down.repeat(7)}")
+  expect table.row() == "Blur for 10 rounds"
+}
