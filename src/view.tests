@@ -477,12 +477,9 @@ fn Table.choose_where(edit self, is_wanted: fn(Str) -> Bool) {
   @press("\r")
 }
 
-// A row that's too long for the picker is cut short.
 fn Table.choose(edit self, search: Str, wanted: Str) {
   @press(search)
-  @choose_where(
-    row => row == wanted or (row.strip_suffix("…") is some(cut) and wanted.starts_with(cut))
-  )
+  @choose_where(row => row == wanted)
 }
 
 // The keys that select a place in the order.
@@ -594,4 +591,38 @@ test "a picker's highlight stays in view on a short screen" {
   table.session.resize((80, 10))
   table.press("a{down.repeat(7)}")
   expect table.row() == "Blur for 10 rounds"
+}
+
+// Goes down the open picker and chooses. Returns what was highlighted.
+fn Table.read_and_choose(edit self, downs: Int) -> Text {
+  @press(down.repeat(downs))
+  row = @row()
+  @press("\r")
+  row
+}
+
+const names_of_all_lengths = ["Al", "Gelatinous Cube", "Ancient Red Dragon", "Hobgoblin Captain"]
+
+test "what a picker acts on could be read in full, on any screen from 60 by 10" (seed: u64) {
+  var rng = random.new(seed), table = Table.new()
+  table.session.resize((60 + rng.below(50), 10 + rng.below(16)))
+  for _ in 0..10 {
+    table.press("n{names_of_all_lengths[rng.below(names_of_all_lengths.size)]} 10\r\r")
+  }
+
+  target = "{table.app.fight.name_of(table.app.fight.order[0])}"
+  for _ in 0..3 {
+    table.press("a")
+    spell = table.read_and_choose(rng.below(12))
+    some(:choosing_caster(draft)) = copy table.app.dialog else panic("it asks for the caster")
+    expect spell == "{draft.name} {news.duration(draft.lasts, "the caster", "the target")}"
+    caster = table.read_and_choose(rng.below(10))
+    duration = table.read_and_choose(rng.below(6))
+    expect table.news() == ["{caster} puts {draft.name} on {target}, {duration}."]
+  }
+
+  before = table.effects()
+  table.press("e")
+  ended = table.read_and_choose(rng.below(3))
+  expect (table.effects() + [ended]).sorted() == before.sorted()
 }
