@@ -74,7 +74,7 @@ fn pick(edit app: App, title: Str, placeholder: Str, choices: [Choice]) -> Size?
   claim identical(app.fight, old app.fight)
 
   var picked: Size? = none
-  ui.dialog(title, title, width: :fixed(76), () => {
+  ui.dialog(title, title, width: :fixed(76), height: :fixed(13), () => {
     is_submitted = ui.text_input("search", edit app.typed, placeholder: placeholder)
     if ui.has_changed("typed", app.typed) { app.choice = 0 }
     ui.separator()
@@ -83,14 +83,7 @@ fn pick(edit app: App, title: Str, placeholder: Str, choices: [Choice]) -> Size?
       choices.size,
       app.choice,
       takes_focus: false,
-      height: :fixed(8),
-      at => {
-        choice = choices[at]
-        ui.row(gap: 2, () => {
-          ui.label(choice.name)
-          ui.label(choice.detail, style: Style { dim: true }, align: :right, width: :fill)
-        })
-      },
+      at => choice_row(choices[at]),
     )
 
     if is_submitted and app.choice < choices.size { picked = app.choice }
@@ -99,6 +92,25 @@ fn pick(edit app: App, title: Str, placeholder: Str, choices: [Choice]) -> Size?
   })
 
   picked
+}
+
+// A row that's too long wraps, since any part of it may be what tells it from another.
+fn choice_row(choice: Choice) {
+  gap = 2
+  ui.with_size(height: :fit, (columns, _) => {
+    if unicode.display_width(choice.name) + gap + unicode.display_width(choice.detail) <= columns {
+      ui.row(gap: gap, () => choice_parts(choice))
+    } else {
+      choice_parts(choice)
+    }
+  })
+}
+
+fn choice_parts(choice: Choice) {
+  ui.text(choice.name)
+  if not choice.detail.is_empty() {
+    ui.text(choice.detail, style: Style { dim: true }, align: :right, width: :fill)
+  }
 }
 
 // This picker and the three below each claim to act on what the chosen row says, and to act just if
