@@ -394,6 +394,14 @@ test "the log grows to show everything that just ended, and says so if it can't"
   expect table.screen.contains("Mark 01 on Wizard ends.")
 }
 
+test "on a short screen, the log says that it can't show everything that just ended" {
+  var table = marked(3)
+  table.session.resize((80, 8))
+  table.press("x")
+  expect not table.screen.contains("Mark 01 on Wizard ends.")
+  expect table.screen.contains("4 new announcements. Press [ for the rest")
+}
+
 test "Tab goes to the side panel, which scrolls" {
   var table = marked(10)
   expect not table.screen.contains("Mark 10 from Wizard")
