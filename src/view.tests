@@ -402,6 +402,24 @@ test "on a short screen, the log says that it can't show everything that just en
   expect table.screen.contains("4 new announcements. Press [ for the rest")
 }
 
+test "every ending is on the screen, or is found by pressing [ when the log says to" {
+  count = each(1, 3, 6, 14)
+  var table = marked(count)
+  table.session.resize((each(50, 80), each(7..=24)))
+  table.press(" ")
+  var seen = copy table.screen
+  if table.screen.contains("Press [ for the rest") {
+    for _ in 0..count {
+      table.press("[")
+      seen.add(table.screen)
+    }
+  }
+
+  for number in 1..=count {
+    expect seen.contains("Wizard's Mark {number.zero_pad(2)} on Wizard ends.")
+  }
+}
+
 test "Tab goes to the side panel, which scrolls" {
   var table = marked(10)
   expect not table.screen.contains("Mark 10 from Wizard")
