@@ -13,6 +13,10 @@ const effect_style = Style { color: :yellow }
 const waiting_style = Style { color: :magenta }
 const usual_log_rows = 4
 
+// The status line, one row of the order, and the borders of that and of the log. The key help is
+// what gives way on a short screen.
+const rows_around_log = 6
+
 // This runs again after every key, so it changes the state only inside handlers.
 pub fn show(edit app: App) {
   // A warning lasts until the next key.
@@ -153,9 +157,10 @@ fn log_panel(app: App, screen_columns: Size, screen_rows: Size) {
   width = max(screen_columns - 3, 1)  // The borders and the scrollbar take the rest.
   fresh_rows = app.log.value.last_items(app.fresh_lines)
     .sum(line => tui.wrap([Run { text: line.text }], width).size)
-  rows = max(usual_log_rows, min(fresh_rows, screen_rows / 2))
+  wanted_rows = max(usual_log_rows, min(fresh_rows, screen_rows / 2))
+  rows = min(wanted_rows, max(screen_rows - rows_around_log, 1))
   title = if fresh_rows > rows {
-    "{app.fresh_lines} new announcements. Press [ for the rest"
+    "{app.fresh_lines.with_noun("new announcement", "new announcements")}. Press [ for the rest"
   } else {
     "Announcements"
   }
