@@ -1,5 +1,16 @@
 # Notes
 
+## Open questions about the spec
+1. **Does rule 7 cover a count that's written some other way, as in `2 rnds` or `2 turn`?** Those
+   aren't counts here, so they go to the search. With Bandit 2 as the caster or the target, they
+   offer a duration that ends at Bandit 2's next turn, and Enter applies it. The alternative is to
+   offer nothing for text that begins with a number, so that `2 end` would find nothing either.
+2. **Should the order scroll to whoever is acting?** It follows the selection, so in a crowded fight
+   the ▶ can be out of sight, and only the top line says whose turn it is. The alternative is for
+   each new turn to select its combatant, which would change the target that `a` applies to.
+3. **Should a pasted list add a combatant for each line?** Its lines are joined, so `Orc 12` and
+   `Goblin 5` make one combatant, named Orc 12 Goblin. The alternative is to add each in turn.
+
 ## Rules that must always hold
 1. An effect that lasts until the start of its caster's next turn ends at the moment that turn
    begins, wherever the caster now sits in the order.

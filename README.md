@@ -54,7 +54,8 @@ These hold for every change that can be made to an encounter (src/encounter.stet
   delayed, and whoever is just below it has gone too.
 - A readied action lasts until it's taken, or its owner's next turn begins.
 
-These hold for everything that the screen can do to the fight (src/app.stet):
+These hold for every action that the screen can take on the fight (src/app.stet). That it never
+swaps in a whole new state instead is only tested.
 - Each effect that ends gets exactly one line in the announcements, no other effect is said to end,
   and no line is erased. Undoing the change that applied an effect isn't counted as an ending. The
   words that name the effect, and that the line is drawn, are only tested.
@@ -75,5 +76,10 @@ combatants and effects that are present is checked at run time.
 Random fights, short and long, are compared with a plain model (src/model.tests). They're played
 directly, and also by keys alone, by a player who finds each row by reading the screen. That tests
 what each key does to the fight, the time that an effect is said to have left, and the announcements
-of held effects, lost readied actions and new rounds. The search's ranking, the layout, scrolling
-and quitting have example tests, and the screen also gets random keys at random sizes.
+of held effects, lost readied actions and new rounds. It also tests that two of a caster's effects
+that are said to have the same time left run out together.
+
+A list's highlighted row is tested to show in full on screens from 60 columns by 10 rows, with names
+of up to 20 characters, and every ending to be readable in the log from 50 by 7. The search's
+ranking, the rest of the layout, scrolling and quitting have example tests, and the screen also gets
+random keys at random sizes.
