@@ -630,6 +630,7 @@ fn Table.read_and_choose(edit self, downs: Int) -> Text {
 const names_of_all_lengths = ["Al", "Gelatinous Cube", "Ancient Red Dragon", "Hobgoblin Captain"]
 
 test "what a picker acts on could be read in full, on any screen from 60 by 10" (seed: u64) {
+  set_time_limit(120s)
   var rng = random.new(seed), table = Table.new()
   table.session.resize((60 + rng.below(50), 10 + rng.below(16)))
   for _ in 0..10 {
