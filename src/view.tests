@@ -198,6 +198,28 @@ test "a refused count doesn't find a combatant with that number in its name" {
   expect after("nOrc {number} 12\r\rastunned\r\r{typed}").offers().is_empty()
 }
 
+const count_hint = "Type a number of rounds, as in 2 or 2 rounds."
+
+// The wizard, in its first turn, is casting Slow on Bandit 2, and is asked how long it lasts.
+const slowing_bandit = "nWizard 18\rBandit 15\rBandit 12\r\r {down}{down}aslow\r\r"
+
+test "a miswritten count offers nothing, and says how to write one" {
+  typed = each("2 rnds", "2 rd", "2 turn", "2 t", "2 end", "for 2 turn", "0")
+  var table = after("{slowing_bandit}{typed}")
+  expect table.offers().is_empty() and table.screen.contains(count_hint)
+  table.press("\r")
+  expect table.effects().is_empty() and table.screen.contains("How long does Slow last?")
+  expect table.screen.contains(count_hint)
+}
+
+test "a count, a search and an empty question get no hint" {
+  expect after("{slowing_bandit}2r").offers() == ["for 2 rounds"]
+  expect after("{slowing_bandit}end bandit 2").offers()[0]
+    == "until the end of Bandit 2's next turn"
+  typed = each("2r", "end bandit 2", "", "for", "zzz", "bandit 3")
+  expect not after("{slowing_bandit}{typed}").screen.contains(count_hint)
+}
+
 // Numbers that are in the tracker's own wordings or in a name, beside others that are drawn.
 fn number_from(choice: u8, drawn: Int) -> Int { [0, 1, 2, 10, 100, -1].get(choice % 8) else drawn }
 
