@@ -260,6 +260,26 @@ test "no letters around a number give the effect some other number of rounds" (
   })
 }
 
+// The number is in both names, and what follows it is letters of a row, so a search would find it.
+test "a duration that begins with a number lasts that many rounds, or isn't applied" (seed: u64) {
+  var rng = random.new(seed)
+  number = [0, 1, 2, 10, 100][rng.below(5)]
+  sign = ["", "", "+", "-", "+ ", "- "][rng.below(6)]
+  gap = List.filled_by(3, _ => gaps[rng.below(gaps.size)])
+  opening = ["", "", "for", "FOR"][rng.below(4)]
+  var table = after("nForester +{number} 18\rFormorian -{number} 12\r\r {down}aslow\r\r")
+  rows = table.offers()
+  letters = some_letters(rows[rng.below(rows.size)], edit rng)
+  table.press("{gap[0]}{opening}{gap[1]}{sign}{number}{gap[2]}{letters}")
+  is_refused = table.offers().is_empty()
+  has_hint = table.screen.contains(count_hint)
+  table.press("{down.repeat(rng.below(3))}\r")
+  applied = table.app.fight.effects.values.map(effect => effect.lasts)
+  expect applied.all(lasts => lasts is :rounds(rounds) and rounds == number and sign != "-")
+  expect applied.is_empty() == is_refused and has_hint == is_refused
+  expect (table.app.dialog is some(:choosing_duration(_))) == is_refused
+}
+
 test "nothing is applied without a caster and a duration, or after Esc" {
   keys = each("\rzzz\r\r\r", "\r\r0\r", "\r\r-1\r", "{escape}", "\r{escape}", "\r\r{escape}")
   expect after("{party}abless{keys}").effects().is_empty()
