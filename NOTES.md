@@ -1,14 +1,10 @@
 # Notes
 
 ## Open questions about the spec
-1. **Does rule 7 cover a count that's written some other way, as in `2 rnds` or `2 turn`?** Those
-   aren't counts here, so they go to the search. With Bandit 2 as the caster or the target, they
-   offer a duration that ends at Bandit 2's next turn, and Enter applies it. The alternative is to
-   offer nothing for text that begins with a number, so that `2 end` would find nothing either.
-2. **Should the order scroll to whoever is acting?** It follows the selection, so in a crowded fight
+1. **Should the order scroll to whoever is acting?** It follows the selection, so in a crowded fight
    the ▶ can be out of sight, and only the top line says whose turn it is. The alternative is for
    each new turn to select its combatant, which would change the target that `a` applies to.
-3. **Should a pasted list add a combatant for each line?** Its lines are joined, so `Orc 12` and
+2. **Should a pasted list add a combatant for each line?** Its lines are joined, so `Orc 12` and
    `Goblin 5` make one combatant, named Orc 12 Goblin. The alternative is to add each in turn.
 
 ## Rules that must always hold
@@ -20,7 +16,8 @@
 5. Every effect that ends is announced, once.
 6. However the order shifts, nobody gets two turns in a round, and nobody is passed over unless they
    chose to delay.
-7. If a number of rounds is typed, the effect gets exactly that number, or isn't applied.
+7. If a number of rounds is typed, the effect gets exactly that number, or isn't applied. That goes
+   for any duration that begins with a number, after any `for`, sign and spaces.
 
 ## Other rules
 - An effect that's timed by its target's turn is held until its caster has begun a later turn. If
@@ -32,8 +29,9 @@
 - An effect of N rounds ends as its caster begins the Nth turn after it was applied.
 - A count of rounds is a whole number, which may have `for` before it, and `rounds` or any beginning
   of that word after it. Case doesn't matter, nor do spaces around those parts.
-- A count of 1 or more offers only that many rounds. One that's less, or too large for 64 bits,
-  offers nothing, even if it's in a combatant's name, and Enter leaves the question open.
+- A count of 1 or more that fits in 64 bits offers only that many rounds. Any other text that begins
+  with a number, such as `0` or `2 rnds`, offers nothing, even if the number is in a combatant's
+  name. The question then says how to write a count, and Enter leaves it open.
 - Any other text with a digit offers no duration in rounds, but still finds those that name a
   combatant such as Goblin 2.
 - Applying an effect again adds a second one, with its own duration.

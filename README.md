@@ -68,6 +68,8 @@ And in the lists that open over the screen (src/dialogs.stet):
 - Once a digit is typed, no number of rounds is offered or applied but the one that was typed.
   What's read as a count offers just that many rounds, or nothing if it's out of range. That each
   way of writing a count is read as one is only tested.
+- A duration that begins with a number lasts exactly that many rounds, or isn't applied. Telling
+  which text begins with a number is only tested.
 
 The proofs don't rule out a panic, which cancels the key that caused it. That the screen only names
 combatants and effects that are present is checked at run time.

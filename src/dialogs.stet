@@ -13,6 +13,8 @@ import ./news
 data Choice { name: Text, detail: Text = "" }
 
 const no_break_space = "\u{a0}"
+const count_hint = "Type a number of rounds, as in 2 or 2 rounds."
+const warning_style = Style { color: :red, bold: true }
 
 const common_durations: List<Lasts> = [
   :until_start(:caster),
@@ -43,9 +45,7 @@ pub fn hints(keys: [(Str, Str)]) -> List<Run> {
   ])
 }
 
-pub fn warning(app: App) {
-  ui.text(app.warning, style: Style { color: :red, bold: true })
-}
+pub fn warning(app: App) { ui.text(app.warning, style: warning_style) }
 
 fn add_combatants(edit app: App) {
   ui.dialog("add", "New combatant", () => {
@@ -69,7 +69,14 @@ fn confirm_quit(edit app: App) {
 }
 
 // An input above a list of what matches it. Returns the highlighted row's position at Enter.
-fn pick(edit app: App, title: Str, placeholder: Str, choices: [Choice]) -> Size? {
+// `if_empty` is shown while nothing matches.
+fn pick(
+  edit app: App,
+  title: Str,
+  placeholder: Str,
+  choices: [Choice],
+  if_empty: Str = "",
+) -> Size? {
   claim if result is some(at) { at == app.choice and at < choices.size }
   claim identical(app.fight, old app.fight)
 
@@ -77,6 +84,7 @@ fn pick(edit app: App, title: Str, placeholder: Str, choices: [Choice]) -> Size?
   ui.dialog(title, title, width: :fixed(76), height: :fixed(13), () => {
     is_submitted = ui.text_input("search", edit app.typed, placeholder: placeholder)
     if ui.has_changed("typed", app.typed) { app.choice = 0 }
+    if choices.is_empty() and not if_empty.is_empty() { ui.text(if_empty, style: warning_style) }
     ui.separator()
     app.choice = ui.list(
       "choices",
@@ -177,10 +185,18 @@ fn choose_duration(edit app: App, draft: Draft) {
     }
   }
 
+  // A duration that begins with a number lasts exactly that many rounds, or isn't applied.
+  claim before App.apply(_, chosen) {
+    if begins_with_number(old app.typed) {
+      chosen.lasts is :rounds(rounds) and has_only_number((old app.typed).bytes, rounds)
+    }
+  }
+
   durations = durations_matching(app, draft)
   choices = durations.map(lasts => Choice { name: wording(app, draft, lasts) })
   title = "How long does {draft.name} last?"
-  at = pick(edit app, title, "a few letters, or a number of rounds", choices) else return
+  hint = if begins_with_number(app.typed) { count_hint } else { "" }
+  at = pick(edit app, title, "a few letters, or a number of rounds", choices, hint) else return
   app.apply(Draft { ..draft, lasts: durations[at] })
 }
 
@@ -217,6 +233,9 @@ fn durations_matching(app: App, draft: Draft) -> List<Lasts> {
     return if Rounds.of(number) is some(rounds) { [:rounds(rounds)] } else { [] }
   }
 
+  // The search would find "2 rnds" in "until the start of Bandit 2's next turn".
+  if begins_with_number(app.typed) { return [] }
+
   var durations = common_durations.filter(lasts => lasts != draft.lasts)
   durations.insert(0, draft.lasts)
 
@@ -228,10 +247,17 @@ fn durations_matching(app: App, draft: Draft) -> List<Lasts> {
     distinct.push(lasts)
   }
 
-  // The search takes digits as letters, so it would find "1 nd" in "for 10 rounds".
+  // The search takes digits as letters, so it would find "nd 1" in "for 10 rounds".
   found = catalog.matches(app.typed, wordings).map(at => distinct[at])
   has_digit = app.typed.bytes.any(c => c.is_digit())
   if has_digit { found.filter(lasts => lasts is not :rounds(_)) } else { found }
+}
+
+// Whether a digit comes first, after any "for", signs and spaces.
+fn begins_with_number(typed: Str) -> Bool {
+  (opening, rest) = unicode.split_prefix_where(typed, c => not unicode.is_digit(c))
+  word = unicode.trim_where(opening, c => c.is_space() or c is '+' | '-')
+  not rest.is_empty() and word.lower_ascii() is "" | "for"
 }
 
 // Returns the number in a count such as "3", "2r" or "for 2 rounds", or none for any other text.

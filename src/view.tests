@@ -220,6 +220,11 @@ test "a count, a search and an empty question get no hint" {
   expect not after("{slowing_bandit}{typed}").screen.contains(count_hint)
 }
 
+test "a name that begins with for isn't the opening of a count" {
+  table = after("nForester 2 12\r\raslow\r\r{each("forester 2", "fore 2", "f 2")}")
+  expect table.offers().has("until the end of Forester 2's next turn")
+}
+
 // Numbers that are in the tracker's own wordings or in a name, beside others that are drawn.
 fn number_from(choice: u8, drawn: Int) -> Int { [0, 1, 2, 10, 100, -1].get(choice % 8) else drawn }
 
