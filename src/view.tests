@@ -55,6 +55,47 @@ fn Table.news(self) -> List<Text> {
   @app.log.value.last_items(@app.fresh_lines).map(line => line.text)
 }
 
+// What a terminal sends for a paste.
+fn paste(text: Str) -> Text { "\x1b[200~{text}\x1b[201~" }
+
+// The order, with each combatant's initiative.
+fn Table.roster(self) -> List<Text> {
+  fight = @app.fight
+  fight.order.map(id => "{fight.combatants.at(id).initiative} {fight.name_of(id)}")
+}
+
+fn Table.log(self) -> List<Text> { @app.log.value.map(line => line.text) }
+
+test "a pasted roster adds a combatant for each line, each with its own announcement and undo" {
+  var table = after("n{paste("Aria 21\r\nBorin 17\r\rOrc 3\nOrc\t9")}")
+  expect table.roster() == ["21 Aria", "17 Borin", "9 Orc 2", "3 Orc"]
+  expect table.log() == [
+    "Aria joins at initiative 21.",
+    "Borin joins at initiative 17.",
+    "Orc joins at initiative 3.",
+    "Orc 2 joins at initiative 9.",
+  ]
+  expect table.log().all(line => table.screen.contains(line))
+  expect table.screen.contains("New combatant")
+  table.press("{escape}u")
+  expect table.names() == "Aria, Borin, Orc"
+}
+
+test "a roster with a bad line adds nobody, and the warning quotes the first such line" {
+  table = after("n{paste("Aria 21\nBorin\nOrc x\n")}")
+  expect table.names() == "" and table.log().is_empty()
+  expect table.screen.contains("\"Borin\"") and not table.screen.contains("Orc x")
+}
+
+test "a paste of one line waits for Enter, and a tab or a no-break space in it is a space" {
+  space = each("\u{a0}", "\t", "\u{202f}")
+  (before, behind) = each(("", "\n"), ("", ""), ("\r\n \n", "\r\t\r"))
+  var table = after("n{paste("{before}Aria{space}21{behind}")}")
+  expect table.names() == ""
+  table.press("\r")
+  expect table.roster() == ["21 Aria"]
+}
+
 test "Space begins a turn, and then ends it" {
   var table = after(party)
   expect table.screen.contains("Wizard is up, to open round 1")
