@@ -96,6 +96,55 @@ test "a paste of one line waits for Enter, and a tab or a no-break space in it i
   expect table.roster() == ["21 Aria"]
 }
 
+fn one_of(texts: [Str], edit rng: random.Rng) -> Text { "{texts[rng.below(texts.size)]}" }
+
+// The lines as they might be copied, with any kind of space, line ending and blank line.
+fn as_copied(lines: [Text], edit rng: random.Rng) -> Text {
+  endings = ["\n", "\r", "\r\n", "\n\n", "\r \t\r", "\n\u{a0}\r\n"]
+  var text = one_of(["", "", "\n", " \r\n"], edit rng)
+  for at, line in lines {
+    for c in line.bytes {
+      if c == ' ' { text.add(one_of([" ", "\t", "\u{a0}"], edit rng)) } else { text.push(c) }
+    }
+
+    if at < lines.size - 1 or rng.below(2) == 0 { text.add(one_of(endings, edit rng)) }
+  }
+
+  text
+}
+
+test "a pasted roster does what entering each line would, or else nothing" (seed: u64) {
+  var rng = random.new(seed), lines = List<Text>(), first_bad: Text? = none
+  for _ in 0..2 + rng.below(5) {
+    if rng.below(8) == 0 {
+      bad = one_of(["Borin", "12", "Dire Wolf", "Orc 1.5", "Orc 99999999999999999999"], edit rng)
+      if first_bad is none { first_bad = bad }
+      lines.push(bad)
+    } else {
+      name = one_of(["Orc", "orc", "Orc 2", " Dire Wolf "], edit rng)
+      lines.push("{name} {rng.below(25) - 3}{one_of(["", " "], edit rng)}")
+    }
+  }
+
+  opening = "{one_of(["", party, "{party}   "], edit rng)}n"
+  half_typed = one_of(["", "Ogr", "Ogre 4"], edit rng)
+  var pasted = after("{opening}{half_typed}{paste(as_copied(lines, edit rng))}")
+  var entered = after(if first_bad is none { "{opening}{lines.join("\r")}\r" } else { opening })
+  expect pasted.app.dialog is some(:adding) and pasted.app.typed == half_typed
+  if first_bad is some(bad) {
+    expect pasted.screen.contains("\"{bad}\"")
+  } else {
+    expect pasted.app.warning.is_empty()
+  }
+
+  for keys in [escape] + List.filled(lines.size, "u") {
+    pasted.press(keys)
+    entered.press(keys)
+    expect pasted.roster() == entered.roster() and pasted.log() == entered.log()
+    expect pasted.screen == entered.screen
+  }
+}
+
 test "Space begins a turn, and then ends it" {
   var table = after(party)
   expect table.screen.contains("Wizard is up, to open round 1")
