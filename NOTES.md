@@ -4,8 +4,6 @@
 1. **Should the order scroll to whoever is acting?** It follows the selection, so in a crowded fight
    the ▶ can be out of sight, and only the top line says whose turn it is. The alternative is for
    each new turn to select its combatant, which would change the target that `a` applies to.
-2. **Should a pasted list add a combatant for each line?** Its lines are joined, so `Orc 12` and
-   `Goblin 5` make one combatant, named Orc 12 Goblin. The alternative is to add each in turn.
 
 ## Rules that must always hold
 1. An effect that lasts until the start of its caster's next turn ends at the moment that turn
@@ -18,6 +16,7 @@
    chose to delay.
 7. If a number of rounds is typed, the effect gets exactly that number, or isn't applied. That goes
    for any duration that begins with a number, after any `for`, sign and spaces.
+8. A pasted roster adds everyone on it, or nobody.
 
 ## Other rules
 - An effect that's timed by its target's turn is held until its caster has begun a later turn. If
@@ -37,6 +36,13 @@
 - Applying an effect again adds a second one, with its own duration.
 - The suggested caster is whoever is acting, or between turns the target. The suggested durations
   follow fifth-edition D&D where it gives one in turns or minutes.
+- At `n`, a paste with two or more lines that aren't blank is a roster. Its lines are added at once
+  and in order, each with its own announcement and its own undo. They end in LF, CR or both, and
+  blank ones are skipped. The question stays open, with whatever was typed in it.
+- If a roster has a line that isn't a name and an initiative, the warning quotes the first such line.
+- A paste of one line waits for Enter.
+- In any line at `n`, a tab or a no-break space counts as a space, even inside the name. The Tab key
+  types nothing.
 - A tie in initiative goes to whoever was added first.
 - A newcomer who lands just above someone who has gone in this round waits for the next round,
   unless someone higher up is acting or is still to go.

@@ -9,7 +9,7 @@ the right moment even when its caster delays or moves in the order. The encounte
 ## Keys
 | Key | What it does |
 |-|-|
-| `n` | Adds combatants, one on each line, as in `Goblin 12`. An empty line or Esc finishes. |
+| `n` | Adds combatants, one on each line, as in `Goblin 12`, or a pasted roster of such lines. An empty line or Esc finishes. |
 | Up, Down | Select a combatant. The side panel shows what's on it and what it sustains. |
 | Space | Begins the turn of whoever is up (▷), or ends the turn that's under way (▶). |
 | `a` | Applies an effect to the selected combatant. Pick the effect, its caster and its duration. |
@@ -70,6 +70,8 @@ And in the lists that open over the screen (src/dialogs.stet):
   way of writing a count is read as one is only tested.
 - A duration that begins with a number lasts exactly that many rounds, or isn't applied. Telling
   which text begins with a number is only tested.
+- A pasted roster adds as many combatants as it has lines, or nobody if any line can't be read.
+  Splitting a paste into lines, and the name and initiative that each gives, are only tested.
 
 The proofs don't rule out a panic, which cancels the key that caused it. That the screen only names
 combatants and effects that are present is checked at run time.

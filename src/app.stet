@@ -223,16 +223,24 @@ pub fn App.add_typed(edit self) {
   (name, initiative) = parse_combatant(@typed)
     else return @warning.add("Type a name and then a whole number, as in Goblin 12.")
 
+  @add(name, initiative)
+  @typed.clear()
+}
+
+pub fn App.add(edit self, name: Str, initiative: Int) {
+  claim @fight.order.size == old @fight.order.size + 1
+  claim @history.size == old @history.size + 1
+
   @perform((edit fight) => {
     newcomer = fight.add(unused_name(fight, name), initiative)
     "{fight.name_of(newcomer)} joins at initiative {initiative}."
   })
-
-  @typed.clear()
 }
 
-fn parse_combatant(line: Str) -> (Text, Int)? {
-  (name, number) = unicode.trim(line).cut_last(' ')
+// A tab or a no-break space, of any width, counts as a space.
+pub fn parse_combatant(line: Str) -> (Text, Int)? {
+  spaced = unicode.split_where(line, c => c is '\t' | '\u{a0}' | '\u{2007}' | '\u{202f}').join(" ")
+  (name, number) = unicode.trim(spaced).cut_last(' ')
   ("{unicode.trim(name)}", try (try number).to_int())
 }
 

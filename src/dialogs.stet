@@ -3,7 +3,7 @@ import idmap { Id }
 import unicode
 import extra/term_ui as ui
 import extra/tui { Run, Style }
-import ./app { App, Draft }
+import ./app { App, Draft, parse_combatant }
 import ./catalog
 import ./effect { Lasts, Rounds }
 import ./encounter { Combatant }
@@ -14,6 +14,7 @@ data Choice { name: Text, detail: Text = "" }
 
 const no_break_space = "\u{a0}"
 const count_hint = "Type a number of rounds, as in 2 or 2 rounds."
+const line_endings = ascii_set("\r\n")
 const warning_style = Style { color: :red, bold: true }
 
 const common_durations: List<Lasts> = [
@@ -48,6 +49,15 @@ pub fn hints(keys: [(Str, Str)]) -> List<Run> {
 pub fn warning(app: App) { ui.text(app.warning, style: warning_style) }
 
 fn add_combatants(edit app: App) {
+  // The input would join a paste's lines into one, so it only gets those that have a single line.
+  ui.intercept_keys(event => {
+    :paste(text) = event else return false
+    lines = text.split_in(line_endings).filter(line => not unicode.trim(line).is_empty())
+    if lines.size < 2 { return false }
+    add_roster(edit app, lines)
+    true
+  })
+
   ui.dialog("add", "New combatant", () => {
     if ui.text_input("line", edit app.typed, placeholder: "name and initiative, as in Goblin 12") {
       app.add_typed()
@@ -57,6 +67,29 @@ fn add_combatants(edit app: App) {
     if not app.warning.is_empty() { warning(app) }
     ui.styled_text(hints([("Enter", "add"), ("Esc", "done")]))
   })
+}
+
+fn add_roster(edit app: App, lines: [Str]) {
+  // It adds a combatant for each line, each as a change of its own, or else it changes nothing.
+  claim if lines.all(line => parse_combatant(line) is not none) {
+    app.fight.order.size == old app.fight.order.size + lines.size
+      and app.history.size == old app.history.size + lines.size
+  } else {
+    identical(app.fight, old app.fight) and identical(app.log, old app.log)
+  }
+
+  claim app.typed == old app.typed and app.dialog == old app.dialog
+
+  var newcomers = List<(Text, Int)>()
+  for line in lines {
+    newcomer = parse_combatant(line) else return app.warning.add(
+      "\"{unicode.trim(line)}\" isn't a name and a whole number, so nobody was added."
+    )
+
+    newcomers.push(newcomer)
+  }
+
+  for (name, initiative) in newcomers { app.add(name, initiative) }
 }
 
 fn confirm_quit(edit app: App) {
