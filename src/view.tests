@@ -197,6 +197,12 @@ test "the caster and the duration are picked by letters or by arrows" {
   expect table.effects() == ["Cleric's Stunned on Wizard until the end of Cleric's next turn"]
 }
 
+test "a caster's name that's typed in full chooses that caster" {
+  (typed, caster) = each(("chief orc", "Chief Orc"), ("Orc Chief", "Orc Chief"))
+  table = after("nWizard 18\rOrc Chief 15\rChief Orc 12\r\r aslow\r{typed}\r\r")
+  expect table.news() == ["{caster} puts Slow on Wizard, for 10 rounds."]
+}
+
 test "typing goes back to the best match" {
   expect after("{party}a{down}{down}bl\r").screen.contains("Who casts Blur on Wizard?")
 }
