@@ -30,8 +30,16 @@ const entries: List<Entry> = [
   .flat_map(some_entries => some_entries)
   .sorted_by(entry => entry.name[..])
 
+// Whether these differ only in case, or in the spaces around them.
+pub spec fn is_same_name(a: Str, b: Str) -> Bool { unicode.name_key(a) == unicode.name_key(b) }
+
 // Returns the positions of the names that match, the best first. Case never matters.
 pub fn matches(typed: Str, names: [Text]) -> List<Size> {
+  // A name that's typed in full comes first, whatever the others are.
+  claim if names.any(name => is_same_name(name, typed)) {
+    result.first() is some(at) and is_same_name(names[at], typed)
+  }
+
   fuzzy.query(unicode.lower(typed)).best_match_indexes(names, names.size)
 }
 

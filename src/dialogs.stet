@@ -193,6 +193,15 @@ fn choose_caster(edit app: App, draft: Draft) {
       and chosen == Draft { ..draft, caster: chosen.caster }
   }
 
+  // Whoever's whole name was typed is offered first.
+  claim before pick(_, _, _, rows) {
+    every id in (old app.fight).order {
+      if catalog.is_same_name((old app.fight).name_of(id), old app.typed) {
+        rows.first() is some(row) and catalog.is_same_name(row.name, old app.typed)
+      }
+    }
+  }
+
   var casters = app.fight.order.filter(id => id != draft.caster)
   casters.insert(0, draft.caster)
   names = casters.map(id => "{app.fight.name_of(id)}")
