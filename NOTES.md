@@ -34,6 +34,8 @@
 - Any other text with a digit offers no duration in rounds, but still finds those that name a
   combatant such as Goblin 2.
 - Applying an effect again adds a second one, with its own duration.
+- In every list, a combatant or any other row whose whole name is what was typed comes first,
+  ignoring case and the spaces around it. The offer of a new effect by that name stays last.
 - The suggested caster is whoever is acting, or between turns the target. The suggested durations
   follow fifth-edition D&D where it gives one in turns or minutes.
 - At `n`, a paste with two or more lines that aren't blank is a roster. Its lines are added at once

@@ -65,6 +65,7 @@ And in the lists that open over the screen (src/dialogs.stet):
 - Choosing a row acts on the effect, the caster or the duration that the row names, and keeps what
   was chosen before it. Which rows are offered, their wording, that the highlight is drawn on the
   row that Enter chooses, and that no two combatants have one name are only tested.
+- A combatant whose whole name is typed as the caster is offered first.
 - Once a digit is typed, no number of rounds is offered or applied but the one that was typed.
   What's read as a count offers just that many rounds, or nothing if it's out of range. That each
   way of writing a count is read as one is only tested.

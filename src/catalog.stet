@@ -40,7 +40,12 @@ pub fn matches(typed: Str, names: [Text]) -> List<Size> {
     result.first() is some(at) and is_same_name(names[at], typed)
   }
 
-  fuzzy.query(unicode.lower(typed)).best_match_indexes(names, names.size)
+  ranked = fuzzy.query(unicode.lower(typed)).best_match_indexes(names, names.size)
+  key = unicode.name_key(typed)
+  whole = names.find_where(name => unicode.name_key(name) == key) else return ranked
+  var found = ranked.filter(at => at != whole)
+  found.insert(0, whole)
+  found
 }
 
 // What was typed comes last, as an effect of that name, so that any game's effects can be used.

@@ -11,6 +11,15 @@ test "every entry is the first match for its own name" {
   for entry in entries { expect effects_matching(entry.name)[0] == entry }
 }
 
+test "a whole name goes first, and the others stay as the search ranks them" {
+  names: List<Text> = ["Orc Chief 2", "Wizard", "Orc Chief", "Orcish Chieftain", "Chief Orc"]
+
+  // Two spaces give the same words to the search, but aren't anyone's whole name.
+  others = matches("chief  orc", names).filter(at => at != 4)
+  expect others.size == 3
+  expect matches(each("Chief Orc", " cHIEF oRC  "), names) == [4] + others
+}
+
 test "a name that isn't in the catalog is offered as it was typed, and a known one only once" {
   expect names_matching(" Dragon's Ire ") == ["Dragon's Ire"]
   expect names_matching("Hold") == ["Hold Person", "Hold Monster", "Hold"]

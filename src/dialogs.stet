@@ -193,7 +193,7 @@ fn choose_caster(edit app: App, draft: Draft) {
       and chosen == Draft { ..draft, caster: chosen.caster }
   }
 
-  // Whoever's whole name was typed is offered first.
+  // A combatant whose whole name was typed is offered first.
   claim before pick(_, _, _, rows) {
     every id in (old app.fight).order {
       if catalog.is_same_name((old app.fight).name_of(id), old app.typed) {
