@@ -429,6 +429,64 @@ test "d delays whoever is up, and s has the selected combatant step in" {
   expect table.names() == "Orc, Wizard, Cleric" and table.app.selected == 1
 }
 
+fn Table.selected_name(self) -> Text {
+  "{@app.fight.name_of(@app.selected_combatant() else panic("somebody is selected"))}"
+}
+
+test "Space, d and s select whoever is then acting or up, and a refusal or undo doesn't" {
+  var table = after("nWizard 18\rOrc 12\rGoblin 5\r\r{down}{down}")
+  for (keys, selected, shown) in [
+    (" ", "Wizard", "▶ 18 Wizard"),
+    (" ", "Orc", "▷ 12 Orc"),
+    ("d", "Goblin", "▷  5 Goblin"),
+    ("{up}s", "Orc", "▶ 12 Orc"),
+    (down, "Goblin", "▶ 12 Orc"),
+    ("d", "Goblin", "Undo that with u to delay it."),
+    ("u", "Goblin", "Undone: Orc steps in"),
+    ("  ", "Wizard", "Wizard is up, to open round 2"),
+  ] {
+    table.press(keys)
+    expect table.selected_name() == selected and table.screen.contains(shown)
+  }
+}
+
+// Expects the order to show this name by its turn mark, and the side panel to have it as its title.
+fn Table.expect_turn_in_view(self, name: Str, is_acting: Bool) {
+  mark = if is_acting { "│▶" } else { "│▷" }
+  row = @screen.lines().first_where(line => line.starts_with(mark)) else ""
+  expect row.contains(" {name} ") and @screen.contains("╮╭ {name} ─")
+}
+
+test "in a crowded fight, the order scrolls to each turn" {
+  var table = after("n")
+  for number in 1..=12 { table.press("Fighter {number} {30 - number}\r") }
+  table.press("\r")
+  for _ in 0..4 {
+    for spell in ["Bless", "Haste", "Hunter's Mark", "Shield of Faith"] {
+      table.press("a{spell}\r\r\r")
+    }
+
+    table.press(down)
+  }
+
+  for presses in 1..=48 {
+    table.press(" ")
+    table.expect_turn_in_view("Fighter {presses / 2 % 12 + 1}", presses % 2 == 1)
+  }
+}
+
+test "the walk-through in README.md runs as shown" {
+  var table = after("nWizard 18\rOrc 12\r\r {down}arof\r\r\r")
+  expect table.screen.contains("12 Orc  Ray of Frost")
+  table.press("   ")
+  expect table.screen.contains("Wizard is up, to open round 2")
+  table.press("d  ")
+  expect table.news() == ["Orc's turn ends."] and table.screen.contains("12 Orc  Ray of Frost")
+  table.press("{up}s")
+  expect table.news()
+    == ["Wizard steps in, and the delayed turn begins.", "Wizard's Ray of Frost on Orc ends."]
+}
+
 test "< and > move the selected combatant, and the highlight goes with it" {
   var table = after("{party}>>")
   expect table.names() == "Orc, Cleric, Wizard"
