@@ -29,7 +29,7 @@ pub type App {
   // How many lines at the end of the log came from the latest change.
   pub readonly fresh_lines: Size = 0,
   // The highlighted place in the order.
-  pub selected: Size = 0,
+  pub readonly selected: Size = 0,
   pub dialog: Dialog? = none,
   // What has been typed in the dialog.
   pub typed: Text = "",
@@ -61,9 +61,25 @@ pub type App {
     }
   }
 
+  // After a turn begins, ends or is delayed, whoever is acting or up is selected.
+  claim every pub method except [undo, remove] {
+    if moves_the_turn_on(old @fight, @fight) {
+      @fight.order.get(@selected) == (@fight.acting else @fight.up_next())
+    }
+  }
+
+// Whether a turn began or ended, or somebody used up its chance to act, as a delay does.
+spec fn moves_the_turn_on(before: Encounter, after: Encounter) -> Bool {
+  after.acting != before.acting or any id in before.order {
+    after.combatants.get(id) is some(now) and now.last_round != before.combatants.at(id).last_round
+  }
+}
+
 pub fn App.new() -> App { App {} }
 
 pub fn App.selected_combatant(self) -> Id<Combatant>? { @fight.order.get(@selected) }
+
+pub fn App.select(edit self, place: Size) { @selected = place }
 
 pub fn App.open(edit self, take dialog: Dialog) {
   claim @dialog == old dialog and @choice == 0 and @typed.is_empty()

@@ -95,9 +95,11 @@ fn status(fight: Encounter) -> Text {
 fn order_panel(edit app: App) {
   ui.panel("Initiative", width: :fill, height: :fill, () => {
     if app.fight.order.is_empty() { return ui.text("Press n to add combatants.", style: dim) }
-    app.selected = ui.list("order", app.fight.order.size, app.selected, place => {
+    selected = ui.list("order", app.fight.order.size, app.selected, place => {
       combatant_row(app.fight, app.fight.order[place])
     })
+
+    app.select(selected)
   })
 }
 

@@ -475,6 +475,28 @@ test "in a crowded fight, the order scrolls to each turn" {
   }
 }
 
+test "whoever is acting or up is in view after each turn, on any screen from 50 by 7" (seed: u64) {
+  set_time_limit(120s)
+  var rng = random.new(seed), table = after("n{"Goblin 10\r".repeat(12)}\r")
+  table.session.resize((50 + rng.below(50), 7 + rng.below(20)))
+
+  // These make tall rows and long announcements, and take the selection and the focus elsewhere.
+  effects = "ashield of faith\r\r\rachill touch\r\r\r"
+  distractions = ["", effects, effects.repeat(3), up, "{up}{up}", down, "\x1b[F", "\t", ">", "u"]
+  for _ in 0..30 {
+    table.press(distractions[rng.below(distractions.size)])
+    before = table.selected_name()
+    table.press([" ", " ", "d", "s"][rng.below(4)])
+    fight = table.app.fight
+    if table.app.warning.is_empty() {
+      id = fight.acting else fight.up_next() else panic("somebody is here")
+      table.expect_turn_in_view(fight.name_of(id), fight.acting is not none)
+    } else {
+      expect table.selected_name() == before
+    }
+  }
+}
+
 test "the walk-through in README.md runs as shown" {
   var table = after("nWizard 18\rOrc 12\r\r {down}arof\r\r\r")
   expect table.screen.contains("12 Orc  Ray of Frost")
