@@ -1,9 +1,7 @@
 # Notes
 
 ## Open questions about the spec
-1. **Should the order scroll to whoever is acting?** It follows the selection, so in a crowded fight
-   the ▶ can be out of sight, and only the top line says whose turn it is. The alternative is for
-   each new turn to select its combatant, which would change the target that `a` applies to.
+None.
 
 ## Rules that must always hold
 1. An effect that lasts until the start of its caster's next turn ends at the moment that turn
@@ -17,6 +15,8 @@
 7. If a number of rounds is typed, the effect gets exactly that number, or isn't applied. That goes
    for any duration that begins with a number, after any `for`, sign and spaces.
 8. A pasted roster adds everyone on it, or nobody.
+9. After Space, `d` or `s` begins, ends or delays a turn, whoever is acting or up is selected and on
+   the screen.
 
 ## Other rules
 - An effect that's timed by its target's turn is held until its caster has begun a later turn. If
@@ -41,7 +41,7 @@
 - At `n`, a paste with two or more lines that aren't blank is a roster. Its lines are added at once
   and in order, each with its own announcement and its own undo. They end in LF, CR or both, and
   blank ones are skipped. The question stays open, with whatever was typed in it.
-- If a roster has a line that isn't a name and an initiative, the warning quotes the first such line.
+- If a roster has lines that aren't a name and an initiative, the warning quotes the first of them.
 - A paste of one line waits for Enter.
 - In any line at `n`, a tab or a no-break space counts as a space, even inside the name. The Tab key
   types nothing.
@@ -59,6 +59,9 @@
 - A readied action isn't a turn, and doesn't move anyone. It's lost when its owner's next turn
   begins, so it outlasts a delay.
 - Removing whoever is acting leaves the fight between turns.
+- A key that's refused doesn't move the selection. After a change by any key but Space, `d` or `s`,
+  undo included, it stays on the same combatant, or near its place if that one is gone.
+- When the selection moves on with the turn, Up and Down go back from the side panel to the order.
 - Undo adds a line to the announcements, and erases none. Taking back an effect that way isn't an
   ending, and one that undo brings back is announced again when it next ends.
 - `q` asks first if there are any combatants. Ctrl-C doesn't ask.

@@ -23,6 +23,8 @@ the right moment even when its caster delays or moves in the order. The encounte
 | Tab | Switches Up and Down between the order and the side panel. |
 | `q` | Quits. |
 
+Space, `d` and `s` select whoever is then acting or up, and the order scrolls to show them.
+
 In each list, type a few letters or use the arrows, and press Enter. An effect can have any name,
 and its duration can be a number of rounds, typed as `3`, `3r` or `for 3 rounds`.
 
@@ -60,6 +62,9 @@ swaps in a whole new state instead is only tested.
   and no line is erased. Undoing the change that applied an effect isn't counted as an ending. The
   words that name the effect, and that the line is drawn, are only tested.
 - Every change can be undone, and undo puts the fight back exactly as it was.
+- After a turn begins, ends or is delayed, whoever is acting or up is selected, unless that came of
+  an undo or a removal. An action that's refused leaves the selection alone. That the order scrolls
+  to show the selection is only tested.
 
 And in the lists that open over the screen (src/dialogs.stet):
 - Choosing a row acts on the effect, the caster or the duration that the row names, and keeps what
@@ -85,6 +90,7 @@ of held effects, lost readied actions and new rounds. It also tests that two of 
 that are said to have the same time left run out together.
 
 A list's highlighted row is tested to show in full on screens from 60 columns by 10 rows, with names
-of up to 20 characters, and every ending to be readable in the log from 50 by 7. The search's
-ranking, the rest of the layout, scrolling and quitting have example tests, and the screen also gets
-random keys at random sizes.
+of up to 20 characters. From 50 by 7, every ending is tested to be readable in the log, and whoever
+is acting or up to be in view after each turn. Random rosters are pasted, and compared with entering
+the same lines. The rest of the search's ranking, the rest of the layout, scrolling and quitting
+have example tests, and the screen also gets random keys at random sizes.

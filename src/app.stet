@@ -68,6 +68,11 @@ pub type App {
     }
   }
 
+  // An action that's refused leaves the selection where it was.
+  claim every pub method except [select] {
+    if @history.size == old @history.size { @selected == old @selected }
+  }
+
 // Whether a turn began or ended, or somebody used up its chance to act, as a delay does.
 spec fn moves_the_turn_on(before: Encounter, after: Encounter) -> Bool {
   after.acting != before.acting or any id in before.order {
@@ -92,7 +97,12 @@ pub fn App.open(edit self, take dialog: Dialog) {
 pub fn App.close_dialog(edit self) { @dialog = none }
 
 // Every change to the fight goes through here. `change` makes it, and returns what to announce.
-fn App.perform(edit self, change: fn(edit Encounter) -> Text fails Refusal) {
+// With `selects_turn`, a change that isn't refused then selects whoever is acting or up.
+fn App.perform(
+  edit self,
+  selects_turn: Bool = false,
+  change: fn(edit Encounter) -> Text fails Refusal,
+) {
   var fight = copy @fight
   headline = change(edit fight) catch refusal { return @warning.add(refusal.message) }
 
@@ -100,6 +110,9 @@ fn App.perform(edit self, change: fn(edit Encounter) -> Text fails Refusal) {
   undoable = Frozen.of(Change { before: @fight, headline })
   @history.edit_value(history => history.push(undoable))
   @replace_fight(fight)
+  if selects_turn and (@fight.acting else @fight.up_next()) is some(id) {
+    @selected = @fight.place_of(id)
+  }
 }
 
 // Puts the fight back as it was before the latest change, with any effects that the change ended.
@@ -136,7 +149,7 @@ fn App.replace_fight(edit self, take fight: Encounter) {
 // Ends the turn that's under way, or else begins the next. These are two steps so that the order
 // can still change, and whoever is up can delay, before anything ends at the start of a turn.
 pub fn App.advance(edit self) {
-  @perform((edit fight) => {
+  @perform(selects_turn: true, (edit fight) => {
     if fight.acting is some(id) {
       fight.end_turn()
       "{fight.name_of(id)}'s turn ends."
@@ -148,14 +161,14 @@ pub fn App.advance(edit self) {
 }
 
 pub fn App.delay(edit self) {
-  @perform((edit fight) => {
+  @perform(selects_turn: true, (edit fight) => {
     id = fight.delay()
     "{fight.name_of(id)} delays."
   })
 }
 
 pub fn App.step_in(edit self, id: Id<Combatant>) {
-  @perform((edit fight) => {
+  @perform(selects_turn: true, (edit fight) => {
     fight.step_in(id)
     "{fight.name_of(id)} steps in, and the delayed turn begins."
   })

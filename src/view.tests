@@ -402,7 +402,7 @@ test "an effect that's held past its time is announced once as that, and again a
 
 test "of two copies of a spell, the one that will be held can be told from the other" {
   // One copy is cast before the wizard's turn and one in it, so only the second will be held.
-  var table = after("{party}{down}agrasp\rwi\r\r agrasp\r\r\r")
+  var table = after("{party}{down}agrasp\rwi\r\r {down}agrasp\r\r\r")
   expect table.effects()[0] != table.effects()[1]
   table.press("  ")
   expect table.effects() == ["Wizard's Shocking Grasp on Orc held until Wizard's turn"]
@@ -423,7 +423,7 @@ test "d delays whoever is up, and s has the selected combatant step in" {
   var table = after("{party} ashield\r\r\r     d")
   expect table.news() == ["Round 2", "Wizard delays."]
   expect table.screen.contains("18 Wizard  delaying  Shield")
-  table.press("  s")
+  table.press("  {up}{up}s")
   expect table.news()
     == ["Wizard steps in, and the delayed turn begins.", "Wizard's Shield on Wizard ends."]
   expect table.names() == "Orc, Wizard, Cleric" and table.app.selected == 1
@@ -497,6 +497,10 @@ test "whoever is acting or up is in view after each turn, on any screen from 50 
   }
 }
 
+test "Up and Down go back to the order when the turn selects somebody else" {
+  expect after("{party} \t {down}").selected_name() == "Cleric"
+}
+
 test "the walk-through in README.md runs as shown" {
   var table = after("nWizard 18\rOrc 12\r\r {down}arof\r\r\r")
   expect table.screen.contains("12 Orc  Ray of Frost")
@@ -519,7 +523,7 @@ test "< and > move the selected combatant, and the highlight goes with it" {
 test "a readied action is taken once, in another's turn, and ends nothing" {
   var table = after("{party} ashield\r\r\rr  ")
   expect table.screen.contains("18 Wizard  readied  Shield")
-  table.press("t")
+  table.press("{up}t")
   expect table.news() == ["Wizard takes the readied action."] and table.effects().size == 1
   expect table.screen.contains("Orc's turn")
   table.press("t")
@@ -535,12 +539,12 @@ test "a readied action is lost when its owner's next turn begins" {
 test "a readied action outlasts a delay, since no turn has begun" {
   delayed = "{party} r     d"
   expect after(delayed).screen.contains("18 Wizard  delaying  readied")
-  expect after("{delayed}  s").news()
+  expect after("{delayed}  {up}{up}s").news()
     == ["Wizard steps in, and the delayed turn begins.", "Wizard's readied action is lost."]
 
-  var table = after("{delayed} t")
+  var table = after("{delayed} {up}t")
   expect table.news() == ["Wizard takes the readied action."]
-  table.press(" s")
+  table.press(" {up}{up}s")
   expect table.news() == ["Wizard steps in, and the delayed turn begins."]
 }
 

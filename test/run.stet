@@ -8,6 +8,7 @@ import extra/tui
 
 const combatants = 12
 const rounds = 100
+const home = "\x1b[H"  // selects the first goblin
 
 // Plays the program's output on `screen`, which is a terminal emulator, until that shows `text`.
 fn wait_for(terminal: net.Conn, edit screen: tui.Pane, text: Str) {
@@ -35,7 +36,7 @@ fn main() {
   wait_for(terminal, edit screen, "Goblin is up, to open round 1")
 
   for round in 1..=rounds {
-    terminal.add(" arof\r\r\r ".repeat(combatants).bytes)
+    terminal.add(" {home}arof\r\r\r ".repeat(combatants).bytes)
     wait_for(terminal, edit screen, "Goblin is up, to open round {round + 1}")
   }
 
@@ -43,7 +44,7 @@ fn main() {
   terminal.add("d ".bytes)
   wait_for(terminal, edit screen, "Goblin delays.")
   wait_for(terminal, edit screen, "Goblin 2's Ray of Frost on Goblin ends.")
-  terminal.add(" s".bytes)
+  terminal.add(" {home}s".bytes)
   wait_for(terminal, edit screen, "Goblin's Ray of Frost on Goblin ends.")
   terminal.add("qy".bytes)
 
