@@ -8,6 +8,7 @@ import extra/tui
 
 const combatants = 12
 const rounds = 100
+const roster_lines = 1000
 const home = "\x1b[H"  // selects the first goblin
 
 // Plays the program's output on `screen`, which is a terminal emulator, until that shows `text`.
@@ -46,7 +47,11 @@ fn main() {
   wait_for(terminal, edit screen, "Goblin 2's Ray of Frost on Goblin ends.")
   terminal.add(" {home}s".bytes)
   wait_for(terminal, edit screen, "Goblin's Ray of Frost on Goblin ends.")
-  terminal.add("qy".bytes)
+
+  // A far longer roster than any table has is pasted, as from a spreadsheet.
+  terminal.add("n\x1b[200~{"Orc\t3\r\n".repeat(roster_lines)}\x1b[201~".bytes)
+  wait_for(terminal, edit screen, "Orc {roster_lines} joins at initiative 3.")
+  terminal.add("\rqy".bytes)
 
   // Read to the end, since it can't end while the terminal's buffer is full.
   while tasks.limit_waits(10s, () => terminal.next()) is not none {}
