@@ -266,9 +266,13 @@ pub fn App.add(edit self, name: Str, initiative: Int) {
   })
 }
 
-// A tab or a no-break space, of any width, counts as a space.
+// In a combatant's line, a tab or a no-break space of any width counts as a space.
+pub fn with_plain_spaces(line: Str) -> Text {
+  unicode.split_where(line, c => c is '\t' | '\u{a0}' | '\u{2007}' | '\u{202f}').join(" ")
+}
+
 pub fn parse_combatant(line: Str) -> (Text, Int)? {
-  spaced = unicode.split_where(line, c => c is '\t' | '\u{a0}' | '\u{2007}' | '\u{202f}').join(" ")
+  spaced = with_plain_spaces(line)
   (name, number) = unicode.trim(spaced).cut_last(' ')
   ("{unicode.trim(name)}", try (try number).to_int())
 }

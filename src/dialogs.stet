@@ -3,7 +3,7 @@ import idmap { Id }
 import unicode
 import extra/term_ui as ui
 import extra/tui { Run, Style }
-import ./app { App, Draft, parse_combatant }
+import ./app { App, Draft, parse_combatant, with_plain_spaces }
 import ./catalog
 import ./effect { Lasts, Rounds }
 import ./encounter { Combatant }
@@ -83,7 +83,7 @@ fn add_roster(edit app: App, lines: [Str]) {
   var newcomers = List<(Text, Int)>()
   for line in lines {
     newcomer = parse_combatant(line) else return app.warning.add(
-      "\"{unicode.trim(line)}\" isn't a name and a whole number, so nobody was added."
+      "\"{with_plain_spaces(unicode.trim(line))}\" isn't a name and a whole number, so nobody was added."
     )
 
     newcomers.push(newcomer)

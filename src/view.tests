@@ -87,6 +87,11 @@ test "a roster with a bad line adds nobody, and the warning quotes the first suc
   expect table.screen.contains("\"Borin\"") and not table.screen.contains("Orc x")
 }
 
+test "a tab in the line that's quoted is shown as a space" {
+  table = after("n{paste("Aria\t21\nOrc\t99999999999999999999")}")
+  expect table.screen.contains("\"Orc 99999999999999999999\"")
+}
+
 test "a paste of one line waits for Enter, and a tab or a no-break space in it is a space" {
   space = each("\u{a0}", "\t", "\u{202f}")
   (before, behind) = each(("", "\n"), ("", ""), ("\r\n \n", "\r\t\r"))
