@@ -1,7 +1,9 @@
 # Notes
 
 ## Open questions about the spec
-None.
+- Should a casting that joins another skip a target that already has the first? For now it doesn't.
+  "A casting goes on each of its targets once" is read as being about one trip through `a`, so that
+  target gets a second effect, as it always has. Losing concentration ends both.
 
 ## Rules that must always hold
 1. An effect that lasts until the start of its caster's next turn ends at the moment that turn
@@ -17,14 +19,42 @@ None.
 8. A pasted roster adds everyone on it, or nobody.
 9. After Space, `d` or `s` begins, ends or delays a turn, whoever is acting or up is selected and on
    the screen.
+10. A combatant concentrates on one casting at most. When it loses concentration, every effect of
+    that casting ends, and no other.
+11. Applying a casting ends just the concentrations that its question named.
+12. A casting goes on each of its targets once, and one undo takes it all back, with whatever it
+    ended.
 
 ## Other rules
 - An effect that's timed by its target's turn is held until its caster has begun a later turn. If
   its time is up sooner, that's announced. While it may be held, its time left says so.
-- Removing its caster or target, or ending it by hand, ends an effect at once. That isn't running
-  out, so rule 2 doesn't hold it.
+- Removing its caster or target, ending it by hand or losing concentration on it ends an effect at
+  once, even a held one. That isn't running out, so rule 2 doesn't hold it.
 - Delaying doesn't begin a turn, so effects that wait for that turn last until it does begin.
-- A combatant sustains every effect that it cast. There's no separate concentration.
+- A combatant sustains every effect that it cast, with concentration or without.
+- A mark follows its combatant through turns and moves, and goes if that combatant leaves, even by
+  an undo. Marking isn't announced or undone, and undo brings no mark back.
+- One trip through `a` is a casting. Its targets are whoever is marked, or else the selected
+  combatant. Applying it clears the marks, and cancelling keeps them.
+- Each target gets its own effect, which is timed by that target and can be ended alone. One line
+  announces the casting, with the targets in initiative order.
+- With several targets, titles say "3 targets", and every list says "each target's next turn".
+- Concentration starts on only for Bane, Banishment, Barkskin, Bless, Blur, Confusion, Entangle,
+  Faerie Fire, Fear, Fly, Greater Invisibility, Haste, Heroism, Hex, Hideous Laughter, Hold Monster,
+  Hold Person, Hunter's Mark, Hypnotic Pattern, Invisibility, Polymorph, Shield of Faith, Silence,
+  Slow, Spirit Guardians, True Strike and Web.
+- A caster is concentrating while any effect that it cast with concentration on is active. It loses
+  concentration at `c`, when it casts again with concentration on, or when it's a target of
+  Banishment, Hideous Laughter, Hold Monster, Hold Person, Hypnotic Pattern, Incapacitated,
+  Paralyzed, Petrified, Sleep, Stunned, Stunning Strike or Unconscious. It may still cast later.
+- A casting with concentration on joins the one that its caster is concentrating on, if it has the
+  same name, ignoring case, and the caster hasn't begun a turn since. It keeps its own duration and
+  its own undo, and the concentration keeps the first one's spelling.
+- A casting never ends itself, or the one that it joins. With concentration off, it joins nothing.
+- Each lost concentration is announced once, in initiative order, after any casting's line and
+  before the endings. One that stops in any other way, as when its caster is removed, gets no line.
+- If the screen is too small for every concentration that a casting would end, the question says
+  how many there are, and Page Up and Page Down scroll them.
 - An effect of N rounds ends as its caster begins the Nth turn after it was applied.
 - A count of rounds is a whole number, which may have `for` before it, and `rounds` or any beginning
   of that word after it. Case doesn't matter, nor do spaces around those parts.
@@ -36,8 +66,8 @@ None.
 - Applying an effect again adds a second one, with its own duration.
 - In every list, a combatant or any other row whose whole name is what was typed comes first,
   ignoring case and the spaces around it. The offer of a new effect by that name stays last.
-- The suggested caster is whoever is acting, or between turns the target. The suggested durations
-  follow fifth-edition D&D where it gives one in turns or minutes.
+- The suggested caster is whoever is acting, or between turns the selected combatant. The suggested
+  durations follow fifth-edition D&D where it gives one in turns or minutes.
 - At `n`, a paste with two or more lines that aren't blank is a roster. Its lines are added at once
   and in order, each with its own announcement and its own undo. They end in LF, CR or both, and
   blank ones are skipped. The question stays open, with whatever was typed in it.
