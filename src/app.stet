@@ -30,6 +30,8 @@ pub type App {
   pub readonly fresh_lines: Size = 0,
   // The highlighted place in the order.
   pub readonly selected: Size = 0,
+  // These aren't part of the fight, so that undo brings none back.
+  pub readonly marked: Set<Id<Combatant>> = Set(),
   pub dialog: Dialog? = none,
   // What has been typed in the dialog.
   pub typed: Text = "",
@@ -73,6 +75,16 @@ pub type App {
     if @history.size == old @history.size { @selected == old @selected }
   }
 
+  // Only those who are present are marked, and a mark stays for as long as its combatant does.
+  claim every id: Id<Combatant> {
+    if @marked.has(id) { @fight.combatants.has(id) }
+  }
+  claim every pub method except [toggle_mark, clear_marks] {
+    every id: Id<Combatant> {
+      @marked.has(id) == ((old @marked).has(id) and @fight.combatants.has(id))
+    }
+  }
+
 // Whether a turn began or ended, or somebody used up its chance to act, as a delay does.
 spec fn moves_the_turn_on(before: Encounter, after: Encounter) -> Bool {
   after.acting != before.acting or any id in before.order {
@@ -85,6 +97,14 @@ pub fn App.new() -> App { App {} }
 pub fn App.selected_combatant(self) -> Id<Combatant>? { @fight.order.get(@selected) }
 
 pub fn App.select(edit self, place: Size) { @selected = place }
+
+pub fn App.toggle_mark(edit self, id: Id<Combatant>) {
+  require @fight.combatants.has(id)
+
+  if @marked.has(id) { _ = @marked.swap_remove(id) } else { @marked.add(id) }
+}
+
+pub fn App.clear_marks(edit self) { @marked.clear() }
 
 pub fn App.open(edit self, take dialog: Dialog) {
   claim @dialog == old dialog and @choice == 0 and @typed.is_empty()
@@ -143,6 +163,7 @@ fn App.replace_fight(edit self, take fight: Encounter) {
     max(min(@selected, fight.order.size - 1), 0)
   }
 
+  @marked.retain(id => fight.combatants.has(id))
   @fight = fight
 }
 

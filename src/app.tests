@@ -21,6 +21,8 @@ fn App.take_step(edit self, step: Step, name: Str, model: Model) {
       found = @fight.effects.values.find_where(effect => effect.name == model.spells[at].name)
       @dismiss(@fight.effects.id_at(found else panic("the tracker has the model's effects")))
     }
+    :mark(place) => @toggle_mark(order[place])
+    :clear_marks => @clear_marks()
     :undo => @undo()
   }
 }

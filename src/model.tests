@@ -21,6 +21,8 @@ pub type Step =
   | move(Place, Direction)
   | remove(Place)
   | dismiss(Place)
+  | mark(Place)
+  | clear_marks
   | undo
 
 pub type Entry = began(Text) | ended(Text)
@@ -48,6 +50,7 @@ pub data Model {
   spells_cast: Int = 0,
   round: Int = 0,
   acting: Text? = none,
+  marks: List<Text> = [],
 }
 
 fn Spell.turns_of(self, role: effect.Role) -> Int {
@@ -110,6 +113,11 @@ pub fn Model.spell(self, name: Str, caster: Place, target: Place, lasts: Lasts) 
     target: @seats[target].name,
     lasts,
   }
+}
+
+// The names of those who are marked, in initiative order.
+fn Model.marked(self) -> List<Text> {
+  @seats.map(seat => seat.name).filter(name => @marks.has(name))
 }
 
 fn Model.note(edit self, entry: Entry) {
@@ -198,9 +206,15 @@ fn Model.take_step(edit self, step: Step, name: Str) -> Bool {
     :remove(place) => {
       leaver = @seats.remove(place).name
       @spells.retain(spell => spell.caster != leaver and spell.target != leaver)
+      @marks.retain(marked => marked != leaver)
       if @acting == leaver { @acting = none }
     }
     :dismiss(at) => _ = @spells.remove(at)
+    :mark(place) => match @marks.find(@seats[place].name) {
+      some(at) => _ = @marks.remove(at)
+      none => @marks.push(@seats[place].name)
+    }
+    :clear_marks => @marks.clear()
     :undo => panic("the test keeps the earlier models")
   }
 
@@ -211,7 +225,8 @@ fn Model.take_step(edit self, step: Step, name: Str) -> Bool {
 pub fn Model.can_select(self, step: Step) -> Bool {
   match step {
     :apply(caster, target, _) => max(caster, target) < @seats.size
-    :step_in(place) | :trigger(place) | :move(place, _) | :remove(place) => place < @seats.size
+    :step_in(place) | :trigger(place) | :move(place, _) | :remove(place) | :mark(place) =>
+      place < @seats.size
     :dismiss(at) => at < @spells.size
     else => true
   }
@@ -288,7 +303,7 @@ pub fn drawn_steps(seed: u64, count: Size) -> List<Step> {
     role = if rng.below(2) == 0 { effect.Role.caster } else { :target }
     durations: List<Lasts> = [:until_start(role), :until_end(role), :rounds(1 + rng.below(3))]
     lasts = durations.get(rng.below(7) / 2) else :until_ended
-    steps.push(match rng.below(24) {
+    steps.push(match rng.below(29) {
       0..=5 => :advance(1 + rng.below(3))
       6..=10 => :apply(Place(rng.below(4)), place, lasts)
       11 | 12 => :delay
@@ -299,6 +314,8 @@ pub fn drawn_steps(seed: u64, count: Size) -> List<Step> {
       20 => :add(rng.below(3))
       21 => :remove(place)
       22 => :dismiss(place)
+      23..=26 => :mark(place)
+      27 => :clear_marks
       else => :undo
     })
   }
@@ -313,7 +330,10 @@ pub data Referee { model: Model = Model {}, earlier: List<Model> = [], logged: S
 pub fn Referee.follow(edit self, step: Step, name: Str, app: App) {
   before = @model
   if step is :undo {
-    if @earlier.pop() is some(previous) { @model = copy previous }
+    if @earlier.pop() is some(previous) { @model = Model { ..previous, marks: before.marks } }
+    @model.marks = @model.marked()
+  } else if step is :mark(_) | :clear_marks {
+    expect @model.take_step(step, name) and app.log.size == @logged
   } else {
     is_accepted = @model.take_step(step, name)
     expect app.warning.is_empty() == is_accepted
@@ -323,4 +343,5 @@ pub fn Referee.follow(edit self, step: Step, name: Str, app: App) {
 
   @logged = app.log.size
   expect_same(app.fight, @model)
+  expect app.marked.map(id => "{app.fight.name_of(id)}").sorted() == @model.marks.sorted()
 }

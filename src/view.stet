@@ -46,11 +46,13 @@ fn handle_keys(edit app: App) {
   if ui.is_pressed(:char('r')) { app.ready() }
   if ui.is_pressed(:char('n')) { app.open(:adding) }
   if ui.is_pressed(:char('u')) { app.undo() }
+  if ui.is_pressed(:escape) { app.clear_marks() }
   if ui.is_pressed(:char('q')) {
     if app.fight.order.is_empty() { ui.quit() } else { app.open(:quitting) }
   }
 
   selected = app.selected_combatant() else return
+  if ui.is_pressed(:char('m')) { app.toggle_mark(selected) }
   if ui.is_pressed(:char('a')) { app.open(:choosing_effect(selected)) }
   if ui.is_pressed(:char('e')) { app.open(:dismissing(selected)) }
   if ui.is_pressed(:char('x')) { app.remove(selected) }
@@ -65,6 +67,8 @@ fn key_help(app: App) {
   ui.styled_text(dialogs.hints([
     ("Space", advance),
     ("a", "apply"),
+    ("m", "mark"),
+    ("Esc", "clear marks"),
     ("e", "end effect"),
     ("d", "delay"),
     ("s", "step in"),
@@ -96,19 +100,20 @@ fn order_panel(edit app: App) {
   ui.panel("Initiative", width: :fill, height: :fill, () => {
     if app.fight.order.is_empty() { return ui.text("Press n to add combatants.", style: dim) }
     selected = ui.list("order", app.fight.order.size, app.selected, place => {
-      combatant_row(app.fight, app.fight.order[place])
+      id = app.fight.order[place]
+      combatant_row(app.fight, id, app.marked.has(id))
     })
 
     app.select(selected)
   })
 }
 
-fn combatant_row(fight: Encounter, id: Id<Combatant>) {
+fn combatant_row(fight: Encounter, id: Id<Combatant>, is_marked: Bool) {
   combatant = fight.combatants.at(id)
   (mark, style) = turn_mark(fight, id)
   initiative = "{combatant.initiative}".pad_start(2)
   effects = fight.effects_on(id).map(effect => fight.effects.at(effect).name)
-  var runs: List<Run> = [Run { text: combatant.name, style }]
+  var runs: List<Run> = [Run { text: "{if is_marked { "*" } else { "" }}{combatant.name}", style }]
   if combatant.is_delaying { runs.push(Run { text: "  delaying", style: waiting_style }) }
   if combatant.has_readied { runs.push(Run { text: "  readied", style: waiting_style }) }
   runs.push(Run { text: "  {effects.join(", ")}", style: effect_style })

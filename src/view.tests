@@ -232,7 +232,7 @@ fn Table.offers(self) -> List<Text> {
   separator = lines.find_where(line => line.contains("│ ───")) else panic("a picker is open")
   hints = lines.find_where(line => line.contains("↑↓")) else panic("a picker is open")
   lines[separator + 1..hints]
-    .map(line => "{unicode.trim_where(line, c => c is ' ' | '│' | '─' | '╰' | '╯')}")
+    .map(line => "{unicode.trim_where(line, c => c is ' ' | '│' | '─' | '╭' | '╮' | '╰' | '╯')}")
     .filter(row => not row.is_empty())
 }
 
@@ -659,6 +659,56 @@ test "Tab goes to the side panel, which scrolls" {
   expect table.screen.contains("Mark 10 from Wizard") and table.app.selected == 0
 }
 
+// Cleric's first turn has begun.
+const five = "nCleric 20\rWizard 18\rOrc 12\rGoblin 8\rRogue 5\r\r "
+
+fn Table.select(edit self, name: Str) {
+  place = @app.fight.order.find_where(id => @app.fight.name_of(id) == name)
+  @press(select(place else panic("{name} is present")))
+}
+
+fn Table.mark(edit self, names: [Str]) {
+  for name in names {
+    @select(name)
+    @press("m")
+  }
+}
+
+// The names that are drawn with a star before them.
+fn Table.starred(self) -> List<Text> {
+  @screen.words().filter_map(word => word.strip_prefix("*")).map(name => "{name}")
+}
+
+test "m marks and unmarks, Esc clears every mark, and neither is announced or undone" {
+  var table = after(five)
+  log = table.log()
+  table.mark(["Rogue", "Cleric", "Orc", "Rogue"])
+  expect table.starred() == ["Cleric", "Orc"] and table.screen.contains("▶ 20 *Cleric")
+  table.press(escape)
+  expect table.starred().is_empty() and table.log() == log
+  table.press("mu")
+  expect table.starred() == ["Rogue"] and table.news() == ["Undone: Cleric's turn begins."]
+}
+
+test "Esc keeps the marks when it closes a question" {
+  table = after("{five}m{each("a", "a\r", "a\r\r", "e", "n", "q")}{escape}")
+  expect table.app.dialog is none and table.starred() == ["Cleric"]
+}
+
+test "a mark follows its combatant, goes when it leaves, and doesn't come back by undo" {
+  var table = after(five)
+  table.mark(["Goblin", "Rogue"])
+  table.press("< ")
+  expect table.starred() == ["Rogue", "Goblin"]
+  table.select("Goblin")
+  table.press("xu")
+  expect table.starred() == ["Rogue"] and table.names().contains("Goblin")
+}
+
+test "a newcomer doesn't inherit the mark of one whose joining was undone" {
+  expect after("{party}{down}{down}munOgre 5\r\r").starred().is_empty()
+}
+
 // Keys that reach every dialog, and text that's odd to type in one.
 const any_keys = [
   " ",
@@ -674,6 +724,7 @@ const any_keys = [
   ">",
   "x",
   "e",
+  "m",
   "u",
   "n",
   "[",
@@ -766,6 +817,8 @@ fn Table.take_step(edit self, step: Step, name: Str, model: Model, edit rng: ran
     :delay => @press("d")
     :ready => @press("r")
     :undo => @press("u")
+    :clear_marks => @press(escape)
+    :mark(place) => @press("{select(place)}m")
     :step_in(place) => @press("{select(place)}s")
     :trigger(place) => @press("{select(place)}t")
     :remove(place) => @press("{select(place)}x")
