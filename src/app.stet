@@ -1,19 +1,17 @@
 // The state of the interface, and what the game master can do to it.
 import idmap { Id }
 import unicode
-import ./effect { Effect, Lasts }
+import ./effect { Casting, Effect }
 import ./encounter { Combatant, Direction, Encounter, Refusal }
 import ./news { Announcement }
 
-// An effect that's being applied. Its caster and duration are suggestions until they're chosen.
-pub data Draft { name: Text, caster: Id<Combatant>, target: Id<Combatant>, lasts: Lasts }
-
-// The question that's on the screen.
+// The question that's on the screen. A casting's caster and duration are suggestions until they're
+// chosen.
 pub type Dialog =
   | adding
-  | choosing_effect(target: Id<Combatant>)
-  | choosing_caster(Draft)
-  | choosing_duration(Draft)
+  | choosing_effect(selected: Id<Combatant>)
+  | choosing_caster(Casting)
+  | choosing_duration(Casting)
   | dismissing(Id<Combatant>)
   | quitting
 
@@ -79,7 +77,7 @@ pub type App {
   claim every id: Id<Combatant> {
     if @marked.has(id) { @fight.combatants.has(id) }
   }
-  claim every pub method except [toggle_mark, clear_marks] {
+  claim every pub method except [toggle_mark, clear_marks, apply] {
     every id: Id<Combatant> {
       @marked.has(id) == ((old @marked).has(id) and @fight.combatants.has(id))
     }
@@ -105,6 +103,15 @@ pub fn App.toggle_mark(edit self, id: Id<Combatant>) {
 }
 
 pub fn App.clear_marks(edit self) { @marked.clear() }
+
+// Whoever is marked, in initiative order, or else the selected combatant.
+pub fn App.targets(self, selected: Id<Combatant>) -> List<Id<Combatant>> {
+  claim every id: Id<Combatant> {
+    result.has(id) == if @marked.is_empty() { id == selected } else { @marked.has(id) }
+  }
+
+  if @marked.is_empty() { [selected] } else { @fight.order.filter(id => @marked.has(id)) }
+}
 
 pub fn App.open(edit self, take dialog: Dialog) {
   claim @dialog == old dialog and @choice == 0 and @typed.is_empty()
@@ -220,28 +227,19 @@ fn acting_name(fight: Encounter) -> Str {
   fight.name_of(fight.acting else panic("a turn is under way"))
 }
 
-pub fn App.apply(edit self, draft: Draft) {
-  // It adds one effect, which is the draft.
-  claim @fight.effects.size() == old @fight.effects.size() + 1
+pub fn App.apply(edit self, casting: Casting) {
+  claim encounter.goes_on_each_target_once(old @fight, @fight, casting)
   claim every id: Id<Effect> {
-    if (old @fight).effects.has(id) {
-      @fight.effects.has(id)
-    } else if @fight.effects.get(id) is some(effect) {
-      draft == Draft {
-        name: effect.name,
-        caster: effect.caster,
-        target: effect.target,
-        lasts: effect.lasts,
-      }
-    }
+    if (old @fight).effects.has(id) { @fight.effects.has(id) }
   }
 
+  claim @history.size == old @history.size + 1 and @marked.is_empty()
+
   @close_dialog()
+  @clear_marks()
   @perform((edit fight) => {
-    _ = fight.apply(draft.name, draft.caster, draft.target, draft.lasts)
-    caster = fight.name_of(draft.caster)
-    target = fight.name_of(draft.target)
-    "{caster} puts {draft.name} on {target}, {news.duration(draft.lasts, caster, target)}."
+    fight.apply(casting)
+    news.of_casting(fight, casting)
   })
 }
 

@@ -9,8 +9,8 @@ fn App.take_step(edit self, step: Step, name: Str, model: Model) {
       @add_typed()
     }
     :advance(_) => @advance()
-    :apply(caster, target, lasts) =>
-      @apply(Draft { name, caster: order[caster], target: order[target], lasts })
+    :apply(caster, selected, lasts) =>
+      @apply(Casting { name, caster: order[caster], targets: @targets(order[selected]), lasts })
     :delay => @delay()
     :step_in(place) => @step_in(order[place])
     :ready => @ready()
@@ -18,7 +18,9 @@ fn App.take_step(edit self, step: Step, name: Str, model: Model) {
     :move(place, direction) => @move(order[place], direction)
     :remove(place) => @remove(order[place])
     :dismiss(at) => {
-      found = @fight.effects.values.find_where(effect => effect.name == model.spells[at].name)
+      found = @fight.effects.values.find_where(
+        effect => news.title(@fight, effect) == model.spells[at].title()
+      )
       @dismiss(@fight.effects.id_at(found else panic("the tracker has the model's effects")))
     }
     :mark(place) => @toggle_mark(order[place])

@@ -3,9 +3,9 @@ import idmap { Id }
 import unicode
 import extra/term_ui as ui
 import extra/tui { Run, Style }
-import ./app { App, Draft, parse_combatant, with_plain_spaces }
+import ./app { App, parse_combatant, with_plain_spaces }
 import ./catalog
-import ./effect { Lasts, Rounds }
+import ./effect { Casting, Lasts, Rounds }
 import ./encounter { Combatant }
 import ./news
 
@@ -30,7 +30,7 @@ pub fn show(edit app: App) {
   dialog = app.dialog else return
   match dialog {
     :adding => add_combatants(edit app)
-    :choosing_effect(target) => choose_effect(edit app, target)
+    :choosing_effect(selected) => choose_effect(edit app, selected)
     :choosing_caster(draft) => choose_caster(edit app, draft)
     :choosing_duration(draft) => choose_duration(edit app, draft)
     :dismissing(combatant) => choose_dismissal(edit app, combatant)
@@ -154,43 +154,48 @@ fn choice_parts(choice: Choice) {
   }
 }
 
+fn targets_in_title(app: App, targets: [Id<Combatant>]) -> Text {
+  if targets is [only] { "{app.fight.name_of(only)}" } else { "{targets.size} targets" }
+}
+
 // This picker and the three below each claim to act on what the chosen row says, and to act just if
 // a row was chosen.
-fn choose_effect(edit app: App, target: Id<Combatant>) {
+fn choose_effect(edit app: App, selected: Id<Combatant>) {
   claim App.open.calls.size == Int(pick returned some(_))
   claim before App.open(_, next) {
     last pick(_, _, _, rows) returned some(row)
       and next is :choosing_caster(chosen)
       and chosen.name == rows[row].name
-      and news.duration(chosen.lasts, "the caster", "the target") == rows[row].detail
-      and chosen.target == target
-      and chosen.caster == ((old app.fight).acting else target)
+      and news.suggested_duration(chosen.lasts, chosen.targets.size) == rows[row].detail
+      and chosen.targets == (old app).targets(selected)
+      and chosen.caster == ((old app.fight).acting else selected)
   }
 
+  targets = app.targets(selected)
   entries = catalog.effects_matching(app.typed)
   choices = entries.map(entry => Choice {
     name: entry.name,
-    detail: news.duration(entry.lasts, "the caster", "the target"),
+    detail: news.suggested_duration(entry.lasts, targets.size),
   })
 
-  title = "Apply to {app.fight.name_of(target)}"
+  title = "Apply to {targets_in_title(app, targets)}"
   at = pick(edit app, title, "a few letters of a condition or a spell", choices) else return
-  caster = app.fight.acting else target
-  app.open(:choosing_caster(Draft {
+  caster = app.fight.acting else selected
+  app.open(:choosing_caster(Casting {
     name: entries[at].name,
     caster,
-    target,
+    targets,
     lasts: entries[at].lasts,
   }))
 }
 
-fn choose_caster(edit app: App, draft: Draft) {
+fn choose_caster(edit app: App, draft: Casting) {
   claim App.open.calls.size == Int(pick returned some(_))
   claim before App.open(_, next) {
     last pick(_, _, _, rows) returned some(row)
       and next is :choosing_duration(chosen)
       and (old app.fight).name_of(chosen.caster) == rows[row].name
-      and chosen == Draft { ..draft, caster: chosen.caster }
+      and chosen == Casting { ..draft, caster: chosen.caster }
   }
 
   // A combatant whose whole name was typed is offered first.
@@ -207,17 +212,17 @@ fn choose_caster(edit app: App, draft: Draft) {
   names = casters.map(id => "{app.fight.name_of(id)}")
   found = catalog.matches(app.typed, names)
   choices = found.map(at => Choice { name: names[at] })
-  title = "Who casts {draft.name} on {app.fight.name_of(draft.target)}?"
+  title = "Who casts {draft.name} on {targets_in_title(app, draft.targets)}?"
   at = pick(edit app, title, "a few letters of a name", choices) else return
-  app.open(:choosing_duration(Draft { ..draft, caster: casters[found[at]] }))
+  app.open(:choosing_duration(Casting { ..draft, caster: casters[found[at]] }))
 }
 
-fn choose_duration(edit app: App, draft: Draft) {
+fn choose_duration(edit app: App, draft: Casting) {
   claim App.apply.calls.size == Int(pick returned some(_))
   claim before App.apply(_, chosen) {
     last pick(_, _, _, rows) returned some(row)
       and wording(old app, draft, chosen.lasts) == rows[row].name
-      and chosen == Draft { ..draft, lasts: chosen.lasts }
+      and chosen == Casting { ..draft, lasts: chosen.lasts }
   }
 
   // Once a digit is typed, no number of rounds is applied but the one that was typed.
@@ -239,7 +244,7 @@ fn choose_duration(edit app: App, draft: Draft) {
   title = "How long does {draft.name} last?"
   hint = if begins_with_number(app.typed) { count_hint } else { "" }
   at = pick(edit app, title, "a few letters, or a number of rounds", choices, hint) else return
-  app.apply(Draft { ..draft, lasts: durations[at] })
+  app.apply(Casting { ..draft, lasts: durations[at] })
 }
 
 // Whether the text has this number, with its sign, and no other digit.
@@ -253,7 +258,7 @@ spec fn has_only_number(text: [u8], number: Int) -> Bool {
   }
 }
 
-fn durations_matching(app: App, draft: Draft) -> List<Lasts> {
+fn durations_matching(app: App, draft: Casting) -> List<Lasts> {
   // Once a digit is typed, no number of rounds is offered but the one that was typed.
   claim every lasts in result {
     if lasts is :rounds(rounds) and app.typed.bytes.any(c => c.is_digit()) {
@@ -320,8 +325,8 @@ fn number_of_count(typed: Str) -> Str? {
   typed[start..last + 1]
 }
 
-fn wording(app: App, draft: Draft, lasts: Lasts) -> Text {
-  news.duration(lasts, app.fight.name_of(draft.caster), app.fight.name_of(draft.target))
+fn wording(app: App, draft: Casting, lasts: Lasts) -> Text {
+  news.duration_of(app.fight, Casting { ..draft, lasts })
 }
 
 fn choose_dismissal(edit app: App, combatant: Id<Combatant>) {

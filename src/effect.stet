@@ -14,6 +14,9 @@ pub type Lasts =
   | rounds(Rounds)  // until the caster has begun this many more turns
   | until_ended     // by hand
 
+// One use of a spell or a condition, which gives each of its targets an effect.
+pub data Casting { name: Text, caster: Id<Combatant>, targets: List<Id<Combatant>>, lasts: Lasts }
+
 pub data Effect {
   name: Text,
   caster: Id<Combatant>,

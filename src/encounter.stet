@@ -3,7 +3,7 @@
 // There's no cursor into the order. Each combatant records whether it has gone in this round, and
 // the first that hasn't is up next, so changing the order can't repeat a turn or skip one.
 import idmap { Id, IdMap }
-import ./effect { Effect, Lasts }
+import ./effect { Casting, Effect }
 
 pub type Direction = up | down
 
@@ -462,34 +462,59 @@ fn drop_expired(edit effects: IdMap<Effect>, combatants: IdMap<Combatant>) {
   effects.retain((_, effect) => not effect.has_run_out(combatants))
 }
 
-// Anyone can apply an effect at any time, since a reaction is cast in someone else's turn.
-pub fn Encounter.apply(
-  edit self,
-  name: Str,
-  caster: Id<Combatant>,
-  target: Id<Combatant>,
-  lasts: Lasts,
-) -> Id<Effect> {
-  require @combatants.has(caster) and @combatants.has(target)
-  claim not (old @effects).has(result)
-  claim every id: Id<Effect> { @effects.has(id) == ((old @effects).has(id) or id == result) }
+// Anyone can cast at any time, since a reaction is cast in someone else's turn.
+pub fn Encounter.apply(edit self, casting: Casting) {
+  require @combatants.has(casting.caster) and casting.targets.all(id => @combatants.has(id))
   claim identical(@combatants, old @combatants) and @acting == old @acting
-  claim @effects.get(result) is some(effect)
-    and effect.name == name
-    and effect.caster == caster
-    and effect.target == target
-    and effect.lasts == lasts
-    and effect.caster_turns == @combatants.at(caster).turns_begun
-    and effect.target_turns == @combatants.at(target).turns_begun
+  claim goes_on_each_target_once(old self, self, casting)
+  claim every id: Id<Effect> {
+    if (old @effects).has(id) { @effects.has(id) }
+  }
 
-  @effects.add(Effect {
-    name,
-    caster,
-    target,
-    lasts,
-    caster_turns: @combatants.at(caster).turns_begun,
-    target_turns: @combatants.at(target).turns_begun,
-  })
+  for target in @order {
+    if not casting.targets.has(target) { continue }
+    _ = @effects.add(Effect {
+      name: casting.name,
+      caster: casting.caster,
+      target,
+      lasts: casting.lasts,
+      caster_turns: @combatants.at(casting.caster).turns_begun,
+      target_turns: @combatants.at(target).turns_begun,
+    })
+  }
+}
+
+// Each target has one new effect, which is as the casting says, and nobody else has any.
+pub spec fn goes_on_each_target_once(
+  before: Encounter,
+  after: Encounter,
+  casting: Casting,
+) -> Bool {
+  every target in casting.targets {
+    any id: Id<Effect> { is_new_on(before, after, id, target) }
+  }
+    and every id: Id<Effect> {
+      if not before.effects.has(id) and after.effects.get(id) is some(effect) {
+        casting.targets.has(effect.target)
+          and effect.name == casting.name
+          and effect.caster == casting.caster
+          and effect.lasts == casting.lasts
+          and effect.caster_turns == after.combatants.at(effect.caster).turns_begun
+          and effect.target_turns == after.combatants.at(effect.target).turns_begun
+          and every other: Id<Effect> {
+            if is_new_on(before, after, other, effect.target) { other == id }
+          }
+      }
+    }
+}
+
+spec fn is_new_on(
+  before: Encounter,
+  after: Encounter,
+  id: Id<Effect>,
+  target: Id<Combatant>,
+) -> Bool {
+  not before.effects.has(id) and after.effects.get(id) is some(effect) and effect.target == target
 }
 
 // Ends one effect by hand, as after a saving throw.

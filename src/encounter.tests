@@ -1,3 +1,5 @@
+import ./effect { Lasts }
+
 fn Encounter.names(self) -> Text { @order.map(id => "{@name_of(id)}").join(" ") }
 
 // Al, Bo and Cy, in that order, before the first turn.
@@ -19,6 +21,18 @@ fn Encounter.play(edit self, turns: Int) -> Text {
   }
 
   taken.join(" ")
+}
+
+// Casts on one target, and returns the new effect.
+fn Encounter.put(
+  edit self,
+  name: Str,
+  caster: Id<Combatant>,
+  target: Id<Combatant>,
+  lasts: Lasts,
+) -> Id<Effect> {
+  @apply(Casting { name, caster, targets: [target], lasts })
+  @effects.id_at(@effects.size() - 1)
 }
 
 test "the order goes by initiative, and a tie goes to whoever was added first" {
@@ -55,7 +69,7 @@ test "a turn needs a combatant, and can't begin or end twice" {
 test "an effect ends as its caster's next turn begins, and not when the turn before it ends" {
   var (fight, al, bo, _) = trio()
   fight.begin_turn()
-  frost = fight.apply("Ray of Frost", al, bo, :until_start(:caster))
+  frost = fight.put("Ray of Frost", al, bo, :until_start(:caster))
   fight.end_turn()
   expect fight.play(2) == "Bo1 Cy1" and fight.effects.has(frost)
   fight.begin_turn()
@@ -65,7 +79,7 @@ test "an effect ends as its caster's next turn begins, and not when the turn bef
 test "a reaction ends at its caster's next turn, even in the same round" {
   var (fight, _, bo, _) = trio()
   fight.begin_turn()
-  shield = fight.apply("Shield", bo, bo, :until_start(:caster))
+  shield = fight.put("Shield", bo, bo, :until_start(:caster))
   fight.end_turn()
   expect fight.effects.has(shield)
   fight.begin_turn()
@@ -75,7 +89,7 @@ test "a reaction ends at its caster's next turn, even in the same round" {
 test "the end of the next turn isn't the end of this one" {
   var (fight, al, bo, _) = trio()
   fight.begin_turn()
-  bolt = fight.apply("Guiding Bolt", al, bo, :until_end(:caster))
+  bolt = fight.put("Guiding Bolt", al, bo, :until_end(:caster))
   fight.end_turn()
   _ = fight.play(2)
   fight.begin_turn()
@@ -87,8 +101,8 @@ test "the end of the next turn isn't the end of this one" {
 test "rounds are counted in the caster's turns" {
   var (fight, al, bo, _) = trio()
   _ = fight.play(1)
-  bless = fight.apply("Bless", al, bo, :rounds(2))
-  forever = fight.apply("Curse", al, bo, each(Lasts.until_ended, Lasts.rounds(Int.max_value())))
+  bless = fight.put("Bless", al, bo, :rounds(2))
+  forever = fight.put("Curse", al, bo, each(Lasts.until_ended, Lasts.rounds(Int.max_value())))
   expect fight.play(5) == "Bo1 Cy1 Al2 Bo2 Cy2" and fight.effects.has(bless)
   fight.begin_turn()
   expect not fight.effects.has(bless) and fight.effects.has(forever)
@@ -97,8 +111,7 @@ test "rounds are counted in the caster's turns" {
 test "an effect that's timed by its target is held until its caster has begun a turn" {
   var (fight, al, bo, _) = trio()
   _ = fight.play(1)
-  mockery =
-    fight.apply("Mockery", al, bo, each(Lasts.until_start(:target), Lasts.until_end(:target)))
+  mockery = fight.put("Mockery", al, bo, each(Lasts.until_start(:target), Lasts.until_end(:target)))
   expect fight.play(2) == "Bo1 Cy1" and fight.effects.at(mockery).is_time_up(fight.combatants)
   fight.begin_turn()
   expect not fight.effects.has(mockery)
@@ -106,8 +119,8 @@ test "an effect that's timed by its target is held until its caster has begun a 
 
 test "an effect that's timed by its target ends on time if its caster goes first" {
   var (fight, al, bo, _) = trio()
-  grasp = fight.apply("Grasp", al, bo, :until_start(:target))
-  mockery = fight.apply("Mockery", al, bo, :until_end(:target))
+  grasp = fight.put("Grasp", al, bo, :until_start(:target))
+  mockery = fight.put("Mockery", al, bo, :until_end(:target))
   expect fight.play(1) == "Al1" and fight.effects.size() == 2
   fight.begin_turn()
   expect not fight.effects.has(grasp) and fight.effects.has(mockery)
@@ -118,7 +131,7 @@ test "an effect that's timed by its target ends on time if its caster goes first
 test "a caster who delays keeps its effect until it steps in" {
   var (fight, al, bo, _) = trio()
   _ = fight.play(3)
-  frost = fight.apply("Ray of Frost", al, bo, :until_start(:caster))
+  frost = fight.put("Ray of Frost", al, bo, :until_start(:caster))
   expect fight.delay() == al
   expect fight.play(1) == "Bo2" and fight.effects.has(frost)
   fight.step_in(al)
@@ -129,7 +142,7 @@ test "a caster who delays keeps its effect until it steps in" {
 
 test "a delay that's never taken up lasts until the combatant's place comes round" {
   var (fight, al, bo, _) = trio()
-  frost = fight.apply("Ray of Frost", al, bo, :until_start(:caster))
+  frost = fight.put("Ray of Frost", al, bo, :until_start(:caster))
   _ = fight.delay()
   expect fight.play(2) == "Bo1 Cy1" and fight.effects.has(frost)
   expect fight.play(1) == "Al2" and not fight.effects.has(frost)
@@ -173,7 +186,7 @@ test "nobody delays or steps in during a turn" {
 test "an effect follows its caster down the order" {
   var (fight, al, bo, _) = trio()
   fight.begin_turn()
-  frost = fight.apply("Ray of Frost", al, bo, :until_start(:caster))
+  frost = fight.put("Ray of Frost", al, bo, :until_start(:caster))
   for _ in 0..2 { fight.move(al, :down) }
   fight.end_turn()
   expect fight.play(4) == "Bo1 Cy1 Bo2 Cy2" and fight.effects.has(frost)
@@ -184,7 +197,7 @@ test "an effect follows its caster down the order" {
 test "an effect follows its caster up the order, and the caster isn't passed over" {
   var (fight, _, _, cy) = trio()
   _ = fight.play(1)
-  shield = fight.apply("Shield", cy, cy, :until_start(:caster))
+  shield = fight.put("Shield", cy, cy, :until_start(:caster))
   for _ in 0..2 { fight.move(cy, :up) }
   expect fight.effects.has(shield)
   expect fight.play(1) == "Cy1" and not fight.effects.has(shield)
@@ -224,7 +237,7 @@ test "nobody moves off either end" {
 test "removing whoever is acting doesn't begin or skip the next turn" {
   var (fight, al, bo, _) = trio()
   fight.begin_turn()
-  shield = fight.apply("Shield", bo, bo, :until_start(:caster))
+  shield = fight.put("Shield", bo, bo, :until_start(:caster))
   fight.remove(al)
   expect fight.acting is none and fight.effects.has(shield)
   expect fight.play(3) == "Bo1 Cy1 Bo2"

@@ -13,7 +13,7 @@ pub type Presses = Int where 1 <= it <= 5
 pub type Step =
   | add(Initiative)
   | advance(Presses)
-  | apply(caster: Place, target: Place, lasts: Lasts)
+  | apply(caster: Place, selected: Place, lasts: Lasts)
   | delay
   | step_in(Place)
   | ready
@@ -105,14 +105,29 @@ fn Spell.who(self, role: effect.Role) -> Text {
 
 pub fn Spell.title(self) -> Text { "{@caster}'s {@name} on {@target}" }
 
-pub fn Model.spell(self, name: Str, caster: Place, target: Place, lasts: Lasts) -> Spell {
-  Spell {
-    number: @spells_cast,
+// The spells of one casting.
+pub fn Model.casting(self, name: Str, caster: Place, selected: Place, lasts: Lasts) -> List<Spell> {
+  targets: List<Text> = if @marks.is_empty() { [@seats[selected].name] } else { @marked() }
+  List.filled_by(targets.size, at => Spell {
+    number: @spells_cast + at,
     name,
     caster: @seats[caster].name,
-    target: @seats[target].name,
+    target: targets[at],
     lasts,
+  })
+}
+
+pub fn shared_duration(casting: [Spell]) -> Text {
+  (if casting is [only] { only } else { Spell { ..casting[0], target: "each target" } }).duration()
+}
+
+fn headline(casting: [Spell]) -> Text {
+  var line = "{casting[0].caster} puts {casting[0].name} on {casting[0].target}"
+  for at in 1..casting.size {
+    line.add("{if at == casting.size - 1 { " and" } else { "," }} {casting[at].target}")
   }
+
+  "{line}, {shared_duration(casting)}."
 }
 
 // The names of those who are marked, in initiative order.
@@ -164,9 +179,11 @@ fn Model.take_step(edit self, step: Step, name: Str) -> Bool {
       place = @call_next()
       @begin(place)
     }
-    :apply(caster, target, lasts) => {
-      @spells.push(@spell(name, caster, target, lasts))
-      @spells_cast += 1
+    :apply(caster, selected, lasts) => {
+      casting = @casting(name, caster, selected, lasts)
+      @spells.extend(casting)
+      @spells_cast += casting.size
+      @marks.clear()
     }
     :delay => {
       if @acting is not none or @seats.is_empty() { return false }
@@ -224,7 +241,7 @@ fn Model.take_step(edit self, step: Step, name: Str) -> Bool {
 // The screen can only select what's there.
 pub fn Model.can_select(self, step: Step) -> Bool {
   match step {
-    :apply(caster, target, _) => max(caster, target) < @seats.size
+    :apply(caster, selected, _) => max(caster, selected) < @seats.size
     :step_in(place) | :trigger(place) | :move(place, _) | :remove(place) | :mark(place) =>
       place < @seats.size
     :dismiss(at) => at < @spells.size
@@ -339,6 +356,9 @@ pub fn Referee.follow(edit self, step: Step, name: Str, app: App) {
     expect app.warning.is_empty() == is_accepted
     if is_accepted { @earlier.push(before) }
     expect_news(app.log.value[@logged..], before, @model)
+    if step is :apply(caster, selected, lasts) {
+      expect app.log.value[@logged].text == headline(before.casting(name, caster, selected, lasts))
+    }
   }
 
   @logged = app.log.size

@@ -1,6 +1,6 @@
 // What the tracker announces, and how it words effects.
 import idmap { Id }
-import ./effect { Effect, Lasts }
+import ./effect { Casting, Effect, Lasts }
 import ./encounter { Encounter }
 
 pub type Kind =
@@ -91,6 +91,23 @@ fn is_held(fight: Encounter, id: Id<Effect>) -> Bool {
 
 pub fn title(fight: Encounter, effect: Effect) -> Text {
   "{fight.name_of(effect.caster)}'s {effect.name} on {fight.name_of(effect.target)}"
+}
+
+pub fn of_casting(fight: Encounter, casting: Casting) -> Text {
+  var names = casting.targets.map(id => "{fight.name_of(id)}")
+  last = names.pop() else panic("a casting has a target")
+  targets = if names.is_empty() { last } else { "{names.join(", ")} and {last}" }
+  "{fight.name_of(casting.caster)} puts {casting.name} on {targets}, {duration_of(fight, casting)}."
+}
+
+pub fn duration_of(fight: Encounter, casting: Casting) -> Text {
+  target = if casting.targets is [only] { fight.name_of(only) } else { "each target" }
+  duration(casting.lasts, fight.name_of(casting.caster), target)
+}
+
+// A duration as it reads before its caster has been chosen.
+pub fn suggested_duration(lasts: Lasts, targets: Size) -> Text {
+  duration(lasts, "the caster", if targets == 1 { "the target" } else { "each target" })
 }
 
 pub fn duration(lasts: Lasts, caster: Str, target: Str) -> Text {

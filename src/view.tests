@@ -1,7 +1,7 @@
 // These tests type into the view, with no terminal.
 import random
 import unicode
-import ./model { Model, Referee, Spell, Step, drawn_steps, whole_fight }
+import ./model { Model, Referee, Spell, Step, drawn_steps, shared_duration, whole_fight }
 
 const escape = "\x1b"
 
@@ -709,6 +709,67 @@ test "a newcomer doesn't inherit the mark of one whose joining was undone" {
   expect after("{party}{down}{down}munOgre 5\r\r").starred().is_empty()
 }
 
+// What some keys announce.
+fn Table.hear(edit self, keys: Str) -> List<Text> {
+  logged = @app.log.size
+  @press(keys)
+  @app.log.value[logged..].map(line => line.text)
+}
+
+// Each active effect, without its time left.
+fn Table.titles(self) -> List<Text> {
+  @app.fight.effects.values.map(effect => news.title(@app.fight, effect)).sorted()
+}
+
+const three_blessed: List<Text> = [
+  "Cleric's Bless on Cleric",
+  "Cleric's Bless on Rogue",
+  "Cleric's Bless on Wizard",
+]
+
+test "a casting goes on just the marked, in one line, and one undo takes it back" {
+  var table = after(five)
+  table.mark(["Rogue", "Cleric", "Wizard"])
+  table.select("Orc")
+  table.press("a")
+  expect table.screen.contains("Apply to 3 targets")
+  table.press(escape)
+  expect table.starred() == ["Cleric", "Wizard", "Rogue"]
+  table.press("abless\r")
+  expect table.screen.contains("Who casts Bless on 3 targets?")
+  expect table.hear("\r\r") == ["Cleric puts Bless on Cleric, Wizard and Rogue, for 10 rounds."]
+  expect table.titles() == three_blessed and table.starred().is_empty()
+  table.press("u")
+  expect table.titles().is_empty() and table.starred().is_empty()
+}
+
+test "one marked target goes by its name, and between turns the selected combatant casts" {
+  var table = after("{party}{down}m{down}a")
+  expect table.screen.contains("Apply to Orc")
+  expect table.hear("command\r\r\r")
+    == ["Cleric puts Command on Orc, until the end of Orc's next turn."]
+}
+
+test "each effect of a casting is timed by its own target" {
+  var table = after(five)
+  table.mark(["Wizard", "Orc"])
+  table.press("acommand")
+  expect table.row() == "Command until the end of each target's next turn"
+  table.press("\r\r")
+  expect table.row() == "until the end of each target's next turn"
+  expect table.hear("\r")
+    == ["Cleric puts Command on Wizard and Orc, until the end of each target's next turn."]
+  table.press(" d ")
+  expect table.hear(" ") == [
+    "Orc's turn ends.",
+    "Time is up for Cleric's Command on Orc, but it's held until Cleric's turn.",
+  ]
+  table.press("    ")
+  expect table.hear(" ") == ["Round 2", "Cleric's turn begins.", "Cleric's Command on Orc ends."]
+  table.press("  ")
+  expect table.hear(" ") == ["Wizard's turn ends.", "Cleric's Command on Wizard ends."]
+}
+
 // Keys that reach every dialog, and text that's odd to type in one.
 const any_keys = [
   " ",
@@ -794,18 +855,18 @@ fn Table.choose(edit self, search: Str, wanted: Str) {
 // The keys that select a place in the order.
 fn select(place: Int) -> Text { "{home}{down.repeat(place)}" }
 
-fn Table.cast(edit self, spell: Spell, suggested_caster: Str, edit rng: random.Rng) {
+fn Table.cast(edit self, casting: [Spell], suggested_caster: Str, edit rng: random.Rng) {
+  spell = casting[0]
   @press("a{if spell.name == "Hold" { spell.name } else { spell.name[..3] }}")
   @choose_where(row => ["until", "for"].any(word => row.starts_with("{spell.name} {word} ")))
   expect @row() == suggested_caster
   @choose(some_letters(spell.caster, edit rng), spell.caster)
   search = match spell.lasts {
     :rounds(rounds) if rounds != 10 => "{rounds}"
-    else => some_letters(spell.duration(), edit rng)
+    else => some_letters(shared_duration(casting), edit rng)
   }
 
-  @choose(search, spell.duration())
-  expect @news() == ["{spell.caster} puts {spell.name} on {spell.target}, {spell.duration()}."]
+  @choose(search, shared_duration(casting))
 }
 
 fn dismissal_row(spell: Spell) -> Text { "{spell.title()} {spell.time_left()}" }
@@ -823,10 +884,10 @@ fn Table.take_step(edit self, step: Step, name: Str, model: Model, edit rng: ran
     :trigger(place) => @press("{select(place)}t")
     :remove(place) => @press("{select(place)}x")
     :move(place, direction) => @press("{select(place)}{if direction is :up { "<" } else { ">" }}")
-    :apply(caster, target, lasts) => {
-      spell = model.spell(name, caster, target, lasts)
-      @press(select(target))
-      @cast(spell, model.acting else spell.target, edit rng)
+    :apply(caster, selected, lasts) => {
+      casting = model.casting(name, caster, selected, lasts)
+      @press(select(selected))
+      @cast(casting, model.acting else model.seats[selected].name, edit rng)
     }
     :dismiss(at) => {
       spell = model.spells[at]
