@@ -21,7 +21,7 @@ the right moment even when its caster delays or moves in the order. The encounte
 | `x` | Removes the selected combatant. |
 | `u` | Undoes the last change, as far back as you like. |
 | `[`, `]` | Scroll the announcements. |
-| Tab | Switches Up and Down between the order and the side panel. |
+| Tab | Switches Up and Down between the order and the side panel. In the duration question, it switches concentration on or off. |
 | `q` | Quits. |
 
 Space, `d` and `s` select whoever is then acting or up, and the order scrolls to show them.

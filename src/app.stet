@@ -5,8 +5,8 @@ import ./effect { Casting, Effect }
 import ./encounter { Combatant, Direction, Encounter, Refusal }
 import ./news { Announcement }
 
-// The question that's on the screen. A casting's caster and duration are suggestions until they're
-// chosen.
+// The question that's on the screen. A casting's caster, duration and concentration are
+// suggestions until they're chosen.
 pub type Dialog =
   | adding
   | choosing_effect(selected: Id<Combatant>)
@@ -125,15 +125,17 @@ pub fn App.close_dialog(edit self) { @dialog = none }
 
 // Every change to the fight goes through here. `change` makes it, and returns what to announce.
 // With `selects_turn`, a change that isn't refused then selects whoever is acting or up.
+// `losers` are announced as losing concentration.
 fn App.perform(
   edit self,
   selects_turn: Bool = false,
+  losers: [Id<Combatant>] = [],
   change: fn(edit Encounter) -> Text fails Refusal,
 ) {
   var fight = copy @fight
   headline = change(edit fight) catch refusal { return @warning.add(refusal.message) }
 
-  @announce(news.of_change(@fight, fight, headline))
+  @announce(news.of_change(@fight, fight, headline, losers))
   undoable = Frozen.of(Change { before: @fight, headline })
   @history.edit_value(history => history.push(undoable))
   @replace_fight(fight)
@@ -229,15 +231,12 @@ fn acting_name(fight: Encounter) -> Str {
 
 pub fn App.apply(edit self, casting: Casting) {
   claim encounter.goes_on_each_target_once(old @fight, @fight, casting)
-  claim every id: Id<Effect> {
-    if (old @fight).effects.has(id) { @fight.effects.has(id) }
-  }
-
+  claim encounter.ends_just_concentrations_of((old @fight).broken_by(casting), old @fight, @fight)
   claim @history.size == old @history.size + 1 and @marked.is_empty()
 
   @close_dialog()
   @clear_marks()
-  @perform((edit fight) => {
+  @perform(losers: @fight.broken_by(casting), (edit fight) => {
     fight.apply(casting)
     news.of_casting(fight, casting)
   })

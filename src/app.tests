@@ -1,5 +1,5 @@
 // Compares the tracker with the plain model, on random fights.
-import ./model { Model, Referee, Step, drawn_steps, whole_fight }
+import ./model { Model, Referee, Step, description, drawn_steps, spell_names, whole_fight }
 
 fn App.take_step(edit self, step: Step, name: Str, model: Model) {
   order = @fight.order
@@ -9,8 +9,13 @@ fn App.take_step(edit self, step: Step, name: Str, model: Model) {
       @add_typed()
     }
     :advance(_) => @advance()
-    :apply(caster, selected, lasts) =>
-      @apply(Casting { name, caster: order[caster], targets: @targets(order[selected]), lasts })
+    :apply(cast) => @apply(Casting {
+      name: spell_names[cast.name],
+      caster: order[cast.caster],
+      targets: @targets(order[cast.selected]),
+      lasts: cast.lasts,
+      concentrates: cast.concentrates,
+    })
     :delay => @delay()
     :step_in(place) => @step_in(order[place])
     :ready => @ready()
@@ -19,7 +24,7 @@ fn App.take_step(edit self, step: Step, name: Str, model: Model) {
     :remove(place) => @remove(order[place])
     :dismiss(at) => {
       found = @fight.effects.values.find_where(
-        effect => news.title(@fight, effect) == model.spells[at].title()
+        effect => description(@fight, effect) == model.spells[at].description()
       )
       @dismiss(@fight.effects.id_at(found else panic("the tracker has the model's effects")))
     }
@@ -30,11 +35,20 @@ fn App.take_step(edit self, step: Step, name: Str, model: Model) {
 }
 
 // What an effect is said to have left tells when it will end. So if it's the same for two of a
-// caster's effects, it stays the same until they run out together.
-fn expect_alike_to_stay_alike(before: Encounter, after: Encounter) {
+// caster's effects, it stays the same until they run out together. Losing concentration isn't
+// running out.
+fn expect_alike_to_stay_alike(
+  before: Encounter,
+  after: Encounter,
+  ends_concentration: Bool = false,
+) {
   var fates = Map<(Id<Combatant>, Text), Text?>()
   for id in before.effects.ids() {
     effect = before.effects.at(id)
+    if ends_concentration and effect.concentration is not none and not after.effects.has(id) {
+      continue
+    }
+
     fate = after.effects.get(id).map(kept => news.time_left(after, kept))
     expect fates.get_or_insert((effect.caster, news.time_left(before, effect)), fate) == fate
   }
@@ -49,7 +63,7 @@ fn play(chosen: [Step]) {
     app.take_step(step, "N{number}", referee.model)
     referee.follow(step, "N{number}", app)
     if step is not :remove(_) | :dismiss(_) | :undo {
-      expect_alike_to_stay_alike(before, app.fight)
+      expect_alike_to_stay_alike(before, app.fight, ends_concentration: step is :apply(_))
     }
   }
 }

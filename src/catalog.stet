@@ -30,6 +30,21 @@ const entries: List<Entry> = [
   .flat_map(some_entries => some_entries)
   .sorted_by(entry => entry.name[..])
 
+fn keys(lines: [Str]) -> Set<Text> {
+  Set.of(lines.flat_map(names => names.split(',').map(name => unicode.name_key(name))))
+}
+
+const concentration_spells = keys([
+  "Bane, Banishment, Barkskin, Bless, Blur, Confusion, Entangle, Faerie Fire, Fear, Fly",
+  "Greater Invisibility, Haste, Heroism, Hex, Hideous Laughter, Hold Monster, Hold Person",
+  "Hunter's Mark, Hypnotic Pattern, Invisibility, Polymorph, Shield of Faith, Silence, Slow",
+  "Spirit Guardians, True Strike, Web",
+])
+
+pub fn suggests_concentration(name: Str) -> Bool {
+  concentration_spells.has(unicode.name_key(name))
+}
+
 // Whether these differ only in case, or in the spaces around them.
 pub spec fn is_same_name(a: Str, b: Str) -> Bool { unicode.name_key(a) == unicode.name_key(b) }
 

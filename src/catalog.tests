@@ -26,3 +26,12 @@ test "a name that isn't in the catalog is offered as it was typed, and a known o
   expect names_matching("bless") == ["Bless"]
   expect names_matching(" ").size == entries.size
 }
+
+test "concentration is suggested for just the spells that need it" {
+  expect names_matching("").filter(name => suggests_concentration(name)).join(", ")
+    == "Bane, Banishment, Barkskin, Bless, Blur, Confusion, Entangle, Faerie Fire, Fear, Fly, "
+      + "Greater Invisibility, Haste, Heroism, Hex, Hideous Laughter, Hold Monster, Hold Person, "
+      + "Hunter's Mark, Hypnotic Pattern, Invisibility, Polymorph, Shield of Faith, Silence, Slow, "
+      + "Spirit Guardians, True Strike, Web"
+  expect not suggests_concentration("Moonbeam")
+}

@@ -12,6 +12,9 @@ import ./news
 // A row of a picker.
 data Choice { name: Text, detail: Text = "" }
 
+// Whether a casting's concentration is on, and a sentence for each concentration that it would end.
+data Stakes { concentrates: Bool, losses: List<Text> }
+
 const no_break_space = "\u{a0}"
 const count_hint = "Type a number of rounds, as in 2 or 2 rounds."
 const line_endings = ascii_set("\r\n")
@@ -109,30 +112,44 @@ fn pick(
   placeholder: Str,
   choices: [Choice],
   if_empty: Str = "",
+  stakes: Stakes? = none,
 ) -> Size? {
   claim if result is some(at) { at == app.choice and at < choices.size }
   claim identical(app.fight, old app.fight)
 
   var picked: Size? = none
-  ui.dialog(title, title, width: :fixed(76), height: :fixed(13), () => {
-    is_submitted = ui.text_input("search", edit app.typed, placeholder: placeholder)
-    if ui.has_changed("typed", app.typed) { app.choice = 0 }
-    if choices.is_empty() and not if_empty.is_empty() { ui.text(if_empty, style: warning_style) }
-    ui.separator()
-    app.choice = ui.list(
-      "choices",
-      choices.size,
-      app.choice,
-      takes_focus: false,
-      at => choice_row(choices[at]),
-    )
+  ui.dialog(
+    title,
+    title,
+    width: :fixed(76),
+    height: :fixed(13 + (stakes?.losses.size else 0)),
+    () => {
+      is_submitted = ui.text_input("search", edit app.typed, placeholder: placeholder)
+      if ui.has_changed("typed", app.typed) { app.choice = 0 }
+      if choices.is_empty() and not if_empty.is_empty() { ui.text(if_empty, style: warning_style) }
+      if stakes is some(shown) { show_stakes(shown) }
+      ui.separator()
+      app.choice = ui.list(
+        "choices",
+        choices.size,
+        app.choice,
+        takes_focus: false,
+        at => choice_row(choices[at]),
+      )
 
-    if is_submitted and app.choice < choices.size { picked = app.choice }
-    if ui.is_pressed(:escape) { app.close_dialog() }
-    ui.styled_text(hints([("↑↓", "highlight"), ("Enter", "choose"), ("Esc", "cancel")]))
-  })
+      if is_submitted and app.choice < choices.size { picked = app.choice }
+      if ui.is_pressed(:escape) { app.close_dialog() }
+      ui.styled_text(hints([("↑↓", "highlight"), ("Enter", "choose"), ("Esc", "cancel")]))
+    },
+  )
 
   picked
+}
+
+fn show_stakes(stakes: Stakes) {
+  setting = Run { text: "Concentration: {if stakes.concentrates { "on" } else { "off" }}  " }
+  ui.styled_text([setting] + hints([("Tab", "switch")]))
+  for loss in stakes.losses { ui.text(loss, style: warning_style) }
 }
 
 // A row that's too long wraps, since any part of it may be what tells it from another.
@@ -169,6 +186,7 @@ fn choose_effect(edit app: App, selected: Id<Combatant>) {
       and news.suggested_duration(chosen.lasts, chosen.targets.size) == rows[row].detail
       and chosen.targets == (old app).targets(selected)
       and chosen.caster == ((old app.fight).acting else selected)
+      and chosen.concentrates == catalog.suggests_concentration(chosen.name)
   }
 
   targets = app.targets(selected)
@@ -186,6 +204,7 @@ fn choose_effect(edit app: App, selected: Id<Combatant>) {
     caster,
     targets,
     lasts: entries[at].lasts,
+    concentrates: catalog.suggests_concentration(entries[at].name),
   }))
 }
 
@@ -225,6 +244,14 @@ fn choose_duration(edit app: App, draft: Casting) {
       and chosen == Casting { ..draft, lasts: chosen.lasts }
   }
 
+  // The question gave this casting's concentration, and named what it ends.
+  claim before App.apply(applied_to, chosen) {
+    last pick(_, _, _, _, _, shown) returned some(_)
+      and shown is some(stakes)
+      and stakes.concentrates == chosen.concentrates
+      and stakes.losses == news.forecast(applied_to.fight, chosen)
+  }
+
   // Once a digit is typed, no number of rounds is applied but the one that was typed.
   claim before App.apply(_, chosen) {
     if chosen.lasts is :rounds(rounds) and (old app.typed).bytes.any(c => c.is_digit()) {
@@ -239,11 +266,20 @@ fn choose_duration(edit app: App, draft: Casting) {
     }
   }
 
+  // This leaves what was typed and the highlight as they are.
+  ui.intercept_keys(event => {
+    if event is not :key(:tab, :plain) { return false }
+    app.dialog = :choosing_duration(Casting { ..draft, concentrates: not draft.concentrates })
+    true
+  })
+
   durations = durations_matching(app, draft)
   choices = durations.map(lasts => Choice { name: wording(app, draft, lasts) })
   title = "How long does {draft.name} last?"
   hint = if begins_with_number(app.typed) { count_hint } else { "" }
-  at = pick(edit app, title, "a few letters, or a number of rounds", choices, hint) else return
+  stakes = Stakes { concentrates: draft.concentrates, losses: news.forecast(app.fight, draft) }
+  at = pick(edit app, title, "a few letters, or a number of rounds", choices, hint, stakes)
+    else return
   app.apply(Casting { ..draft, lasts: durations[at] })
 }
 

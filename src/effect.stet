@@ -15,7 +15,13 @@ pub type Lasts =
   | until_ended     // by hand
 
 // One use of a spell or a condition, which gives each of its targets an effect.
-pub data Casting { name: Text, caster: Id<Combatant>, targets: List<Id<Combatant>>, lasts: Lasts }
+pub data Casting {
+  name: Text,
+  caster: Id<Combatant>,
+  targets: List<Id<Combatant>>,
+  lasts: Lasts,
+  concentrates: Bool,
+}
 
 pub data Effect {
   name: Text,
@@ -25,6 +31,13 @@ pub data Effect {
   // How many turns each of them had begun when the effect was applied.
   caster_turns: Size,
   target_turns: Size,
+  // If its caster is concentrating on it, this is the name of its casting, or of the one that its
+  // casting joined, which may differ in case.
+  concentration: Text?,
+}
+
+pub fn Effect.needs_concentration_of(self, combatant: Id<Combatant>) -> Bool {
+  @concentration is not none and @caster == combatant
 }
 
 // Whether the moment that the duration names has come.

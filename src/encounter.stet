@@ -3,6 +3,8 @@
 // There's no cursor into the order. Each combatant records whether it has gone in this round, and
 // the first that hasn't is up next, so changing the order can't repeat a turn or skip one.
 import idmap { Id, IdMap }
+import unicode
+import ./catalog
 import ./effect { Casting, Effect }
 
 pub type Direction = up | down
@@ -77,6 +79,23 @@ pub type Encounter {
     }
   }
 
+  // A combatant concentrates on one casting at most, which has one name and was cast in one turn.
+  claim every a: Id<Effect> {
+    every b: Id<Effect> {
+      if @effects.get(a) is some(one) and @effects.get(b) is some(other) {
+        if one.concentration is not none and other.needs_concentration_of(one.caster) {
+          one.concentration == other.concentration and one.caster_turns == other.caster_turns
+        }
+      }
+    }
+  }
+
+  claim every id: Id<Effect> {
+    if @effects.get(id) is some(effect) and effect.concentration is some(name) {
+      catalog.is_same_name(name, effect.name)
+    }
+  }
+
   claim every method except [add, remove] { keeps_the_same_combatants(old self, self) }
   claim every method except [add, remove, move, move_to, step_in] { @order == old @order }
   claim every method { counts_turns(old self, self) }
@@ -87,11 +106,11 @@ pub type Encounter {
   claim every method { never_alters_an_effect(old self, self) }
   claim every method except [apply] { adds_no_effect(old self, self) }
 
-  // These three are about effects running out. `remove` and `dismiss` end them at the game master's
-  // word, and their own claims say exactly which.
-  claim every method except [remove, dismiss] { ends_as_casters_turn_begins(old self, self) }
-  claim every method except [remove, dismiss] { ends_nothing_early(old self, self) }
-  claim every method except [remove, dismiss] { ends_each_at_its_moment(old self, self) }
+  // These three are about effects running out. The methods that they leave out end effects at the
+  // game master's word, and their own claims say exactly which.
+  claim every method except [remove, dismiss, apply] { ends_as_casters_turn_begins(old self, self) }
+  claim every method except [remove, dismiss, apply] { ends_nothing_early(old self, self) }
+  claim every method except [remove, dismiss, apply] { ends_each_at_its_moment(old self, self) }
 
 spec fn keeps_the_same_combatants(before: Encounter, after: Encounter) -> Bool {
   every id: Id<Combatant> { after.combatants.has(id) == before.combatants.has(id) }
@@ -462,25 +481,75 @@ fn drop_expired(edit effects: IdMap<Effect>, combatants: IdMap<Combatant>) {
   effects.retain((_, effect) => not effect.has_run_out(combatants))
 }
 
+// The name of the casting that this combatant is concentrating on.
+pub fn Encounter.concentration_of(self, caster: Id<Combatant>) -> Text? {
+  (try @concentrated_effect(caster)).concentration
+}
+
+// Any one of the effects that this combatant is concentrating on.
+fn Encounter.concentrated_effect(self, caster: Id<Combatant>) -> read Effect? {
+  @effects.values.first_where(effect => effect.needs_concentration_of(caster))
+}
+
+// The name of the earlier casting that this one would join.
+fn Encounter.joined_by(self, casting: Casting) -> Text? {
+  earlier = try @concentrated_effect(casting.caster)
+  name = try earlier.concentration
+  joins = casting.concentrates
+    and unicode.name_key(name) == unicode.name_key(casting.name)
+    and earlier.caster_turns == @combatants.at(casting.caster).turns_begun
+  if joins { name } else { none }
+}
+
+// Those whose concentration this casting would end, in initiative order.
+pub fn Encounter.broken_by(self, casting: Casting) -> List<Id<Combatant>> {
+  starts_anew = casting.concentrates and @joined_by(casting) is none
+  @order.filter(id => id == casting.caster and starts_anew and @concentration_of(id) is not none)
+}
+
 // Anyone can cast at any time, since a reaction is cast in someone else's turn.
 pub fn Encounter.apply(edit self, casting: Casting) {
   require @combatants.has(casting.caster) and casting.targets.all(id => @combatants.has(id))
   claim identical(@combatants, old @combatants) and @acting == old @acting
   claim goes_on_each_target_once(old self, self, casting)
-  claim every id: Id<Effect> {
-    if (old @effects).has(id) { @effects.has(id) }
+  claim ends_just_concentrations_of((old self).broken_by(casting), old self, self)
+
+  losers = @broken_by(casting)
+  concentration: Text? = if casting.concentrates {
+    @joined_by(casting) else casting.name
+  } else {
+    none
   }
 
+  var added = Set<Id<Effect>>()
   for target in @order {
     if not casting.targets.has(target) { continue }
-    _ = @effects.add(Effect {
+    added.add(@effects.add(Effect {
       name: casting.name,
       caster: casting.caster,
       target,
       lasts: casting.lasts,
       caster_turns: @combatants.at(casting.caster).turns_begun,
       target_turns: @combatants.at(target).turns_begun,
-    })
+      concentration,
+    }))
+  }
+
+  @effects.retain(
+    (id, effect) => added.has(id) or effect.concentration is none or not losers.has(effect.caster)
+  )
+}
+
+// Every effect that these combatants were concentrating on has ended, and no other.
+pub spec fn ends_just_concentrations_of(
+  losers: [Id<Combatant>],
+  before: Encounter,
+  after: Encounter,
+) -> Bool {
+  every id: Id<Effect> {
+    if before.effects.get(id) is some(effect) {
+      after.effects.has(id) == not (effect.concentration is not none and losers.has(effect.caster))
+    }
   }
 }
 
@@ -499,6 +568,7 @@ pub spec fn goes_on_each_target_once(
           and effect.name == casting.name
           and effect.caster == casting.caster
           and effect.lasts == casting.lasts
+          and (effect.concentration is not none) == casting.concentrates
           and effect.caster_turns == after.combatants.at(effect.caster).turns_begun
           and effect.target_turns == after.combatants.at(effect.target).turns_begun
           and every other: Id<Effect> {

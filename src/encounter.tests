@@ -31,7 +31,7 @@ fn Encounter.put(
   target: Id<Combatant>,
   lasts: Lasts,
 ) -> Id<Effect> {
-  @apply(Casting { name, caster, targets: [target], lasts })
+  @apply(Casting { name, caster, targets: [target], lasts, concentrates: false })
   @effects.id_at(@effects.size() - 1)
 }
 

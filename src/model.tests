@@ -2,7 +2,7 @@
 // turns. It keeps a diary of them, and reads it to see whether an effect is over.
 import random
 import ./app { App }
-import ./effect { Lasts }
+import ./effect { Effect, Lasts }
 import ./encounter { Direction, Encounter }
 import ./news { Announcement }
 
@@ -10,10 +10,18 @@ pub type Place = Int where 0 <= it < 5
 pub type Initiative = Int where 0 <= it < 3
 pub type Presses = Int where 1 <= it <= 5
 
+// These suggest different durations. "Hold" isn't in the catalog, but finds two that are.
+pub const spell_names = [
+  "Bless", "Shield", "Hex", "Guiding Bolt", "Shocking Grasp", "Command", "Hold", "hold",
+]
+
+pub type SpellName = Int where 0 <= it < spell_names.size
+pub data Cast { name: SpellName, caster: Place, selected: Place, lasts: Lasts, concentrates: Bool }
+
 pub type Step =
   | add(Initiative)
   | advance(Presses)
-  | apply(caster: Place, selected: Place, lasts: Lasts)
+  | apply(Cast)
   | delay
   | step_in(Place)
   | ready
@@ -41,6 +49,7 @@ pub data Spell {
   caster: Text,
   target: Text,
   lasts: Lasts,
+  concentrates: Bool,
   diary: List<Entry> = [],
 }
 
@@ -51,6 +60,8 @@ pub data Model {
   round: Int = 0,
   acting: Text? = none,
   marks: List<Text> = [],
+  // Each caster's latest casting with concentration on, leaving out any that joined another.
+  last_concentrated: Map<Text, Spell> = Map(),
 }
 
 fn Spell.turns_of(self, role: effect.Role) -> Int {
@@ -106,15 +117,45 @@ fn Spell.who(self, role: effect.Role) -> Text {
 pub fn Spell.title(self) -> Text { "{@caster}'s {@name} on {@target}" }
 
 // The spells of one casting.
-pub fn Model.casting(self, name: Str, caster: Place, selected: Place, lasts: Lasts) -> List<Spell> {
-  targets: List<Text> = if @marks.is_empty() { [@seats[selected].name] } else { @marked() }
+pub fn Model.casting(self, cast: Cast) -> List<Spell> {
+  targets: List<Text> = if @marks.is_empty() { [@seats[cast.selected].name] } else { @marked() }
   List.filled_by(targets.size, at => Spell {
     number: @spells_cast + at,
-    name,
-    caster: @seats[caster].name,
+    name: spell_names[cast.name],
+    caster: @seats[cast.caster].name,
     target: targets[at],
-    lasts,
+    lasts: cast.lasts,
+    concentrates: cast.concentrates,
   })
+}
+
+fn Model.concentration(self, caster: Str) -> Text? {
+  if not @spells.any(spell => spell.caster == caster and spell.concentrates) { return none }
+  @last_concentrated.get(caster)?.name
+}
+
+fn Model.joins(self, spell: Spell) -> Bool {
+  spell.concentrates
+    and @concentration(spell.caster) is some(name)
+    and name.lower_ascii() == spell.name.lower_ascii()
+    and @last_concentrated.get(spell.caster)?.turns_of(:caster) == 0
+}
+
+// Each concentration that the casting would end, as its caster and its name.
+pub fn Model.losses(self, casting: [Spell]) -> List<(Text, Text)> {
+  spell = casting[0]
+  var losses = List<(Text, Text)>()
+  for seat in @seats {
+    name = @concentration(seat.name) else continue
+    if seat.name == spell.caster and @joins(spell) { continue }
+    if seat.name == spell.caster and spell.concentrates { losses.push((seat.name, name)) }
+  }
+
+  losses
+}
+
+fn Model.lose_concentration(edit self, loser: Str) {
+  @spells.retain(spell => not (spell.caster == loser and spell.concentrates))
 }
 
 pub fn shared_duration(casting: [Spell]) -> Text {
@@ -137,6 +178,7 @@ fn Model.marked(self) -> List<Text> {
 
 fn Model.note(edit self, entry: Entry) {
   for edit spell in @spells { spell.diary.push(entry) }
+  for _, edit spell in @last_concentrated { spell.diary.push(entry) }
   @spells.retain(spell => not spell.is_over())
 }
 
@@ -159,7 +201,7 @@ fn Model.swap(edit self, from: Int, to: Int) {
   @seats.swap(from, to)
 }
 
-// Returns false if the step is refused. `name` is for whatever the step creates.
+// Returns false if the step is refused. `name` is for a newcomer.
 fn Model.take_step(edit self, step: Step, name: Str) -> Bool {
   match step {
     :add(initiative) => {
@@ -179,8 +221,14 @@ fn Model.take_step(edit self, step: Step, name: Str) -> Bool {
       place = @call_next()
       @begin(place)
     }
-    :apply(caster, selected, lasts) => {
-      casting = @casting(name, caster, selected, lasts)
+    :apply(cast) => {
+      casting = @casting(cast)
+      losses = @losses(casting)
+      if cast.concentrates and not @joins(casting[0]) {
+        @last_concentrated[casting[0].caster] = casting[0]
+      }
+
+      for (loser, _) in losses { @lose_concentration(loser) }
       @spells.extend(casting)
       @spells_cast += casting.size
       @marks.clear()
@@ -241,13 +289,20 @@ fn Model.take_step(edit self, step: Step, name: Str) -> Bool {
 // The screen can only select what's there.
 pub fn Model.can_select(self, step: Step) -> Bool {
   match step {
-    :apply(caster, selected, _) => max(caster, selected) < @seats.size
+    :apply(cast) => max(cast.caster, cast.selected) < @seats.size
     :step_in(place) | :trigger(place) | :move(place, _) | :remove(place) | :mark(place) =>
       place < @seats.size
     :dismiss(at) => at < @spells.size
     else => true
   }
 }
+
+// Two effects that have the same description can stand in for each other.
+pub fn description(fight: Encounter, effect: Effect) -> (Text, Text, Bool) {
+  (news.title(fight, effect), news.time_left(fight, effect), effect.concentration is not none)
+}
+
+pub fn Spell.description(self) -> (Text, Text, Bool) { (@title(), @time_left(), @concentrates) }
 
 fn expect_same(fight: Encounter, model: Model) {
   seats = fight.order.map(id => {
@@ -263,11 +318,10 @@ fn expect_same(fight: Encounter, model: Model) {
 
   expect seats == model.seats and fight.round == model.round
   expect fight.acting.map(id => "{fight.name_of(id)}") == model.acting
-  effects = fight.effects.values.map(
-    effect => "{news.title(fight, effect)} {news.time_left(fight, effect)}"
-  )
-  expect effects.sorted()
-    == model.spells.map(spell => "{spell.title()} {spell.time_left()}").sorted()
+  expect fight.order.map(id => fight.concentration_of(id))
+    == model.seats.map(seat => model.concentration(seat.name))
+  effects = fight.effects.values.map(effect => description(fight, effect))
+  expect effects.sorted() == model.spells.map(spell => spell.description()).sorted()
 }
 
 // What a step has to announce besides itself and a new round.
@@ -292,8 +346,19 @@ fn consequences(before: Model, after: Model) -> List<Text> {
   lines
 }
 
-fn expect_news(lines: [Announcement], before: Model, after: Model) {
-  announced = lines.filter(line => line.kind is not :round | :action).map(line => line.text)
+// The lines that have to come first, if the step is one whose wording the model knows.
+fn opening_lines(before: Model, step: Step) -> List<Text> {
+  :apply(cast) = step else return []
+  casting = before.casting(cast)
+  losses = before.losses(casting).map(((loser, name)) => "{loser} loses concentration on {name}.")
+  [headline(casting)] + losses
+}
+
+fn expect_news(lines: [Announcement], step: Step, before: Model, after: Model) {
+  opening = opening_lines(before, step)
+  expect lines.first_items(opening.size).map(line => line.text) == opening
+  announced =
+    lines[opening.size..].filter(line => line.kind is not :round | :action).map(line => line.text)
   expect announced.sorted() == consequences(before, after).sorted()
   rounds = lines.filter(line => line.kind is :round).map(line => line.text)
   expect rounds == if after.round > before.round { ["Round {after.round}"] } else { [] }
@@ -314,15 +379,20 @@ pub fn whole_fight(chosen: [Step]) -> List<Step> {
 // Generated lists are short, so this draws fights that last for many rounds. Most steps are turns
 // and spells, so that effects overlap and live to run out.
 pub fn drawn_steps(seed: u64, count: Size) -> List<Step> {
-  var rng = random.new(seed), steps = List<Step>()
+  var rng = random.new(seed), steps = List<Step>(), caster: Place = 0, name: SpellName = 0
   for _ in 0..count {
     place = Place(rng.below(5))
     role = if rng.below(2) == 0 { effect.Role.caster } else { :target }
     durations: List<Lasts> = [:until_start(role), :until_end(role), :rounds(1 + rng.below(3))]
     lasts = durations.get(rng.below(7) / 2) else :until_ended
+
+    // Casters often repeat themselves, so that some castings join others.
+    if rng.below(3) == 0 { caster = Place(rng.below(4)) }
+    if rng.below(4) == 0 { name = SpellName(rng.below(spell_names.size)) }
+    cast = Cast { name, caster, selected: place, lasts, concentrates: rng.below(2) == 0 }
     steps.push(match rng.below(29) {
       0..=5 => :advance(1 + rng.below(3))
-      6..=10 => :apply(Place(rng.below(4)), place, lasts)
+      6..=10 => :apply(cast)
       11 | 12 => :delay
       13..=15 => :step_in(place)
       16 => :ready
@@ -355,10 +425,7 @@ pub fn Referee.follow(edit self, step: Step, name: Str, app: App) {
     is_accepted = @model.take_step(step, name)
     expect app.warning.is_empty() == is_accepted
     if is_accepted { @earlier.push(before) }
-    expect_news(app.log.value[@logged..], before, @model)
-    if step is :apply(caster, selected, lasts) {
-      expect app.log.value[@logged].text == headline(before.casting(name, caster, selected, lasts))
-    }
+    expect_news(app.log.value[@logged..], step, before, @model)
   }
 
   @logged = app.log.size

@@ -1,13 +1,13 @@
 // What the tracker announces, and how it words effects.
 import idmap { Id }
 import ./effect { Casting, Effect, Lasts }
-import ./encounter { Encounter }
+import ./encounter { Combatant, Encounter }
 
 pub type Kind =
   | round
   | action
   | ending(Id<Effect>)  // Two effects can read the same, so this says which one has ended.
-  | losing              // of a readied action
+  | losing              // of a readied action or of concentration
   | holding
   | undoing
 
@@ -34,8 +34,13 @@ spec fn names_each_ending(lines: [Announcement], before: Encounter) -> Bool {
 }
 
 // Endings are found by comparing the fight before and after a change, so that no kind of change can
-// end an effect in silence.
-pub fn of_change(before: Encounter, after: Encounter, headline: Str) -> List<Announcement> {
+// end an effect in silence. `losers` are those whose concentration was ended by a casting.
+pub fn of_change(
+  before: Encounter,
+  after: Encounter,
+  headline: Str,
+  losers: [Id<Combatant>],
+) -> List<Announcement> {
   claim announces_each_ending_once(result, before, after)
 
   var lines = List<Announcement>()
@@ -49,6 +54,10 @@ pub fn of_change(before: Encounter, after: Encounter, headline: Str) -> List<Ann
       kind: :losing,
       text: "{after.name_of(id)}'s readied action is lost.",
     })
+  }
+
+  for id in losers {
+    lines.push(Announcement { kind: :losing, text: of_loss(before, id) })
   }
 
   gone = ended(before, after)
@@ -98,6 +107,19 @@ pub fn of_casting(fight: Encounter, casting: Casting) -> Text {
   last = names.pop() else panic("a casting has a target")
   targets = if names.is_empty() { last } else { "{names.join(", ")} and {last}" }
   "{fight.name_of(casting.caster)} puts {casting.name} on {targets}, {duration_of(fight, casting)}."
+}
+
+pub fn of_loss(fight: Encounter, loser: Id<Combatant>) -> Text {
+  "{fight.name_of(loser)} loses concentration on {lost_name(fight, loser)}."
+}
+
+// A sentence for each concentration that the casting would end.
+pub fn forecast(fight: Encounter, casting: Casting) -> List<Text> {
+  fight.broken_by(casting).map(id => "Ends {fight.name_of(id)}'s {lost_name(fight, id)}.")
+}
+
+fn lost_name(fight: Encounter, loser: Id<Combatant>) -> Text {
+  fight.concentration_of(loser) else panic("only one who is concentrating can lose concentration")
 }
 
 pub fn duration_of(fight: Encounter, casting: Casting) -> Text {

@@ -10,6 +10,7 @@ import ./news
 
 const dim = Style { dim: true }
 const effect_style = Style { color: :yellow }
+const sustaining_style = Style { color: :cyan }
 const waiting_style = Style { color: :magenta }
 const usual_log_rows = 4
 
@@ -114,6 +115,10 @@ fn combatant_row(fight: Encounter, id: Id<Combatant>, is_marked: Bool) {
   initiative = "{combatant.initiative}".pad_start(2)
   effects = fight.effects_on(id).map(effect => fight.effects.at(effect).name)
   var runs: List<Run> = [Run { text: "{if is_marked { "*" } else { "" }}{combatant.name}", style }]
+  if fight.concentration_of(id) is not none {
+    runs.push(Run { text: "  concentrating", style: sustaining_style })
+  }
+
   if combatant.is_delaying { runs.push(Run { text: "  delaying", style: waiting_style }) }
   if combatant.has_readied { runs.push(Run { text: "  readied", style: waiting_style }) }
   runs.push(Run { text: "  {effects.join(", ")}", style: effect_style })
@@ -140,6 +145,10 @@ fn details_panel(app: App) {
     width: :percent(50),
     height: :fill,
     () => ui.scroll("details {selected.number()}", () => {
+      if fight.concentration_of(selected) is some(name) {
+        ui.text("Concentrating on {name}", style: sustaining_style)
+      }
+
       if suffered.is_empty() and sustained.is_empty() { ui.text("No effects.", style: dim) }
       for id in suffered {
         effect = fight.effects.at(id)
@@ -148,7 +157,7 @@ fn details_panel(app: App) {
 
       for id in sustained {
         effect = fight.effects.at(id)
-        effect_details(fight, effect, "on {fight.name_of(effect.target)}", Style { color: :cyan })
+        effect_details(fight, effect, "on {fight.name_of(effect.target)}", sustaining_style)
       }
     }),
   )

@@ -1,7 +1,9 @@
 // These tests type into the view, with no terminal.
 import random
 import unicode
-import ./model { Model, Referee, Spell, Step, drawn_steps, shared_duration, whole_fight }
+import ./model {
+  Model, Referee, Spell, Step, description, drawn_steps, shared_duration, whole_fight,
+}
 
 const escape = "\x1b"
 
@@ -468,12 +470,13 @@ test "in a crowded fight, the order scrolls to each turn" {
   table.press("\r")
   for _ in 0..4 {
     for spell in ["Bless", "Haste", "Hunter's Mark", "Shield of Faith"] {
-      table.press("a{spell}\r\r\r")
+      table.press("a{spell}\r\r\t\r")
     }
 
     table.press(down)
   }
 
+  expect table.effects().size == 16
   for presses in 1..=48 {
     table.press(" ")
     table.expect_turn_in_view("Fighter {presses / 2 % 12 + 1}", presses % 2 == 1)
@@ -486,7 +489,7 @@ test "whoever is acting or up is in view after each turn, on any screen from 50 
   table.session.resize((50 + rng.below(50), 7 + rng.below(20)))
 
   // These make tall rows and long announcements, and take the selection and the focus elsewhere.
-  effects = "ashield of faith\r\r\rachill touch\r\r\r"
+  effects = "ashield of faith\r\r\t\rachill touch\r\r\t\r"
   distractions = ["", effects, effects.repeat(3), up, "{up}{up}", down, "\x1b[F", "\t", ">", "u"]
   for _ in 0..30 {
     table.press(distractions[rng.below(distractions.size)])
@@ -770,6 +773,90 @@ test "each effect of a casting is timed by its own target" {
   expect table.hear(" ") == ["Wizard's turn ends.", "Cleric's Command on Wizard ends."]
 }
 
+// The sentences in which the duration question names what would end.
+fn Table.forecast(self) -> List<Text> {
+  @screen.split_text("Ends ").list()[1..].map(rest => "Ends {rest.cut('.').0}.")
+}
+
+// The names that the order shows as concentrating.
+fn Table.concentrating(self) -> List<Text> {
+  @screen.lines().filter_map(line => {
+    (before, behind) = line.cut_text("  concentrating")
+    _ = try behind
+    "{try before.cut_last(' ').1}"
+  })
+}
+
+fn after_bless() -> Table {
+  var table = after(five)
+  table.mark(["Cleric", "Wizard", "Rogue"])
+  table.press("abless\r\r\r")
+  table
+}
+
+fn endings(titles: [Text]) -> List<Text> { titles.map(title => "{title} ends.") }
+
+test "the order and the side panel show who is concentrating" {
+  var table = after_bless()
+  table.select("Cleric")
+  expect table.screen.contains("20 Cleric  concentrating  Bless")
+  expect table.screen.lines()[2].contains("││Concentrating on Bless")
+  table.select("Wizard")
+  expect table.concentrating() == ["Cleric"] and not table.screen.contains("Concentrating on")
+  table.press("u")
+  expect table.concentrating().is_empty()
+}
+
+test "concentration stops with its last effect, and with no line of its own" {
+  var table = after_bless()
+  table.select("Wizard")
+  table.press("e\r")
+  table.select("Rogue")
+  table.press("x")
+  expect table.concentrating() == ["Cleric"]
+  table.select("Cleric")
+  table.press(each("e\r", "x"))
+  expect table.concentrating().is_empty() and table.titles().is_empty()
+  expect not table.log().any(line => line.contains("loses concentration"))
+}
+
+test "the same spell joins a casting until its caster's next turn, and then replaces it" {
+  var table = after_bless()
+  table.select("Orc")
+  table.press("abless\r\r")
+  expect table.forecast().is_empty()
+  table.press("\r")
+  four_blessed = (three_blessed + ["Cleric's Bless on Orc"]).sorted()
+  expect table.titles() == four_blessed
+  table.press(" ".repeat(10))
+  table.select("Goblin")
+  table.press("abless\r\r")
+  expect table.forecast() == ["Ends Cleric's Bless."] and table.screen.contains("Concentration: on")
+  table.press("\t")
+  expect table.forecast().is_empty() and table.screen.contains("Concentration: off")
+  table.press("\t")
+  expect table.forecast() == ["Ends Cleric's Bless."]
+  heard = table.hear("\r")
+  expect heard[..2]
+    == ["Cleric puts Bless on Goblin, for 10 rounds.", "Cleric loses concentration on Bless."]
+  expect heard[2..].sorted() == endings(four_blessed)
+  expect table.titles() == ["Cleric's Bless on Goblin"] and table.concentrating() == ["Cleric"]
+  table.press("u")
+  expect table.titles() == four_blessed
+}
+
+test "a name in another case joins too, even on the same target, and the first name is kept" {
+  var table = after("{five}aMoonbeam\r\r\t\raMOONBEAM\r\r\t\r")
+  expect table.titles() == ["Cleric's MOONBEAM on Cleric", "Cleric's Moonbeam on Cleric"]
+  table.press("e\r")
+  expect table.titles().size == 1 and table.screen.contains("Concentrating on Moonbeam")
+}
+
+test "Tab keeps what was typed and the highlight" {
+  expect after("{five}abless\r\r{each("end\t{down}", "end{down}\t")}").row()
+    == after("{five}abless\r\rend{down}").row()
+}
+
 // Keys that reach every dialog, and text that's odd to type in one.
 const any_keys = [
   " ",
@@ -816,9 +903,6 @@ test "no keys break the screen, at any size" (choices: List<u8>, columns: u8, ro
 
 const home = "\x1b[H"
 
-// These suggest different durations. "Hold" isn't in the catalog, but finds two that are.
-const spell_names = ["Bless", "Shield", "Hex", "Guiding Bolt", "Shocking Grasp", "Command", "Hold"]
-
 // Names that are alike, so that a few letters find several.
 const kinds = ["Orc", "Ogre", "Troll"]
 
@@ -855,9 +939,15 @@ fn Table.choose(edit self, search: Str, wanted: Str) {
 // The keys that select a place in the order.
 fn select(place: Int) -> Text { "{home}{down.repeat(place)}" }
 
-fn Table.cast(edit self, casting: [Spell], suggested_caster: Str, edit rng: random.Rng) {
+fn Table.cast(
+  edit self,
+  casting: [Spell],
+  model: Model,
+  suggested_caster: Str,
+  edit rng: random.Rng,
+) {
   spell = casting[0]
-  @press("a{if spell.name == "Hold" { spell.name } else { spell.name[..3] }}")
+  @press("a{if spell.name is "Hold" | "hold" { spell.name } else { spell.name[..3] }}")
   @choose_where(row => ["until", "for"].any(word => row.starts_with("{spell.name} {word} ")))
   expect @row() == suggested_caster
   @choose(some_letters(spell.caster, edit rng), spell.caster)
@@ -866,7 +956,10 @@ fn Table.cast(edit self, casting: [Spell], suggested_caster: Str, edit rng: rand
     else => some_letters(shared_duration(casting), edit rng)
   }
 
-  @choose(search, shared_duration(casting))
+  @press(search)
+  if @screen.contains("Concentration: on") != spell.concentrates { @press("\t") }
+  expect @forecast() == model.losses(casting).map(((loser, name)) => "Ends {loser}'s {name}.")
+  @choose("", shared_duration(casting))
 }
 
 fn dismissal_row(spell: Spell) -> Text { "{spell.title()} {spell.time_left()}" }
@@ -884,10 +977,9 @@ fn Table.take_step(edit self, step: Step, name: Str, model: Model, edit rng: ran
     :trigger(place) => @press("{select(place)}t")
     :remove(place) => @press("{select(place)}x")
     :move(place, direction) => @press("{select(place)}{if direction is :up { "<" } else { ">" }}")
-    :apply(caster, selected, lasts) => {
-      casting = model.casting(name, caster, selected, lasts)
-      @press(select(selected))
-      @cast(casting, model.acting else model.seats[selected].name, edit rng)
+    :apply(cast) => {
+      @press(select(cast.selected))
+      @cast(model.casting(cast), model, model.acting else model.seats[cast.selected].name, edit rng)
     }
     :dismiss(at) => {
       spell = model.spells[at]
@@ -905,13 +997,21 @@ fn play_by_keys(chosen: [Step], seed: u64) {
   for number, step in whole_fight(chosen) {
     model = referee.model
     if not model.can_select(step) { continue }
-    name = if step is :apply(_, _, _) {
-      "{spell_names[rng.below(spell_names.size)]}"
-    } else {
-      "{kinds[number % kinds.size]} {number}"
+    name = "{kinds[number % kinds.size]} {number}"
+    before = table.app.fight
+    table.take_step(step, name, model, edit rng)
+
+    // Rows that read the same can differ in concentration, and the player may have taken either.
+    if step is :dismiss(at) {
+      id = before.effects.ids().first_where(id => not table.app.fight.effects.has(id))
+        else panic("an effect has ended")
+      ended = description(before, before.effects.at(id))
+      twin = model.spells.find_where(spell => spell.description() == ended)
+        else panic("the model has it")
+      expect dismissal_row(model.spells[twin]) == dismissal_row(model.spells[at])
+      referee.model.spells.swap(at, twin)
     }
 
-    table.take_step(step, name, model, edit rng)
     referee.follow(step, name, table.app)
     expect table.app.dialog is none
 
@@ -990,6 +1090,7 @@ test "what a picker acts on could be read in full, on any screen from 60 by 10" 
     some(:choosing_caster(draft)) = copy table.app.dialog else panic("it asks for the caster")
     expect spell == "{draft.name} {news.duration(draft.lasts, "the caster", "the target")}"
     caster = table.read_and_choose(rng.below(10))
+    if table.screen.contains("Concentration: on") { table.press("\t") }
     duration = table.read_and_choose(rng.below(6))
     expect table.news() == ["{caster} puts {draft.name} on {target}, {duration}."]
   }
