@@ -242,6 +242,16 @@ pub fn App.apply(edit self, casting: Casting) {
   })
 }
 
+pub fn App.break_concentration(edit self, id: Id<Combatant>) {
+  claim encounter.ends_just_concentrations_of([id], old @fight, @fight)
+
+  @perform((edit fight) => {
+    before = fight
+    fight.break_concentration(id)
+    news.of_loss(before, id)
+  })
+}
+
 pub fn App.dismiss(edit self, id: Id<Effect>) {
   claim every other: Id<Effect> {
     @fight.effects.has(other) == ((old @fight).effects.has(other) and other != id)

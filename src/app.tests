@@ -28,6 +28,7 @@ fn App.take_step(edit self, step: Step, name: Str, model: Model) {
       )
       @dismiss(@fight.effects.id_at(found else panic("the tracker has the model's effects")))
     }
+    :break_concentration(place) => @break_concentration(order[place])
     :mark(place) => @toggle_mark(order[place])
     :clear_marks => @clear_marks()
     :undo => @undo()
@@ -63,7 +64,11 @@ fn play(chosen: [Step]) {
     app.take_step(step, "N{number}", referee.model)
     referee.follow(step, "N{number}", app)
     if step is not :remove(_) | :dismiss(_) | :undo {
-      expect_alike_to_stay_alike(before, app.fight, ends_concentration: step is :apply(_))
+      expect_alike_to_stay_alike(
+        before,
+        app.fight,
+        ends_concentration: step is :apply(_) | :break_concentration(_),
+      )
     }
   }
 }

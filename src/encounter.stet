@@ -29,6 +29,7 @@ pub table Refusal   | message: Str {
   not_delaying      | "Select a combatant who is delaying."
   already_readied   | "An action is already readied."
   not_readied       | "Select a combatant who has readied an action."
+  not_concentrating | "Select a combatant who is concentrating."
   nobody_to_pass    | "There's nobody left to move past."
 }
 
@@ -108,9 +109,15 @@ pub type Encounter {
 
   // These three are about effects running out. The methods that they leave out end effects at the
   // game master's word, and their own claims say exactly which.
-  claim every method except [remove, dismiss, apply] { ends_as_casters_turn_begins(old self, self) }
-  claim every method except [remove, dismiss, apply] { ends_nothing_early(old self, self) }
-  claim every method except [remove, dismiss, apply] { ends_each_at_its_moment(old self, self) }
+  claim every method except [remove, dismiss, apply, break_concentration] {
+    ends_as_casters_turn_begins(old self, self)
+  }
+  claim every method except [remove, dismiss, apply, break_concentration] {
+    ends_nothing_early(old self, self)
+  }
+  claim every method except [remove, dismiss, apply, break_concentration] {
+    ends_each_at_its_moment(old self, self)
+  }
 
 spec fn keeps_the_same_combatants(before: Encounter, after: Encounter) -> Bool {
   every id: Id<Combatant> { after.combatants.has(id) == before.combatants.has(id) }
@@ -585,6 +592,16 @@ spec fn is_new_on(
   target: Id<Combatant>,
 ) -> Bool {
   not before.effects.has(id) and after.effects.get(id) is some(effect) and effect.target == target
+}
+
+// Ends a combatant's concentration by hand, as after a failed save.
+pub fn Encounter.break_concentration(edit self, loser: Id<Combatant>) {
+  claim identical(@combatants, old @combatants) and @acting == old @acting
+  claim succeeds == ((old self).concentration_of(loser) is not none)
+  claim ends_just_concentrations_of([loser], old self, self)
+
+  if @concentration_of(loser) is none { fail Refusal.not_concentrating }
+  @effects.retain((_, effect) => not effect.needs_concentration_of(loser))
 }
 
 // Ends one effect by hand, as after a saving throw.

@@ -29,6 +29,7 @@ pub type Step =
   | move(Place, Direction)
   | remove(Place)
   | dismiss(Place)
+  | break_concentration(Place)
   | mark(Place)
   | clear_marks
   | undo
@@ -275,6 +276,10 @@ fn Model.take_step(edit self, step: Step, name: Str) -> Bool {
       if @acting == leaver { @acting = none }
     }
     :dismiss(at) => _ = @spells.remove(at)
+    :break_concentration(place) => {
+      if @concentration(@seats[place].name) is none { return false }
+      @lose_concentration(@seats[place].name)
+    }
     :mark(place) => match @marks.find(@seats[place].name) {
       some(at) => _ = @marks.remove(at)
       none => @marks.push(@seats[place].name)
@@ -292,6 +297,7 @@ pub fn Model.can_select(self, step: Step) -> Bool {
     :apply(cast) => max(cast.caster, cast.selected) < @seats.size
     :step_in(place) | :trigger(place) | :move(place, _) | :remove(place) | :mark(place) =>
       place < @seats.size
+    :break_concentration(place) => place < @seats.size
     :dismiss(at) => at < @spells.size
     else => true
   }
@@ -348,6 +354,11 @@ fn consequences(before: Model, after: Model) -> List<Text> {
 
 // The lines that have to come first, if the step is one whose wording the model knows.
 fn opening_lines(before: Model, step: Step) -> List<Text> {
+  if step is :break_concentration(place) {
+    loser = before.seats[place].name
+    return ["{loser} loses concentration on {before.concentration(loser) else return []}."]
+  }
+
   :apply(cast) = step else return []
   casting = before.casting(cast)
   losses = before.losses(casting).map(((loser, name)) => "{loser} loses concentration on {name}.")
@@ -390,7 +401,7 @@ pub fn drawn_steps(seed: u64, count: Size) -> List<Step> {
     if rng.below(3) == 0 { caster = Place(rng.below(4)) }
     if rng.below(4) == 0 { name = SpellName(rng.below(spell_names.size)) }
     cast = Cast { name, caster, selected: place, lasts, concentrates: rng.below(2) == 0 }
-    steps.push(match rng.below(29) {
+    steps.push(match rng.below(30) {
       0..=5 => :advance(1 + rng.below(3))
       6..=10 => :apply(cast)
       11 | 12 => :delay
@@ -403,6 +414,7 @@ pub fn drawn_steps(seed: u64, count: Size) -> List<Step> {
       22 => :dismiss(place)
       23..=26 => :mark(place)
       27 => :clear_marks
+      28 => :break_concentration(if rng.below(2) == 0 { caster } else { place })
       else => :undo
     })
   }

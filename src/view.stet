@@ -56,6 +56,7 @@ fn handle_keys(edit app: App) {
   if ui.is_pressed(:char('m')) { app.toggle_mark(selected) }
   if ui.is_pressed(:char('a')) { app.open(:choosing_effect(selected)) }
   if ui.is_pressed(:char('e')) { app.open(:dismissing(selected)) }
+  if ui.is_pressed(:char('c')) { app.break_concentration(selected) }
   if ui.is_pressed(:char('x')) { app.remove(selected) }
   if ui.is_pressed(:char('s')) { app.step_in(selected) }
   if ui.is_pressed(:char('t')) { app.trigger(selected) }
@@ -71,6 +72,7 @@ fn key_help(app: App) {
     ("m", "mark"),
     ("Esc", "clear marks"),
     ("e", "end effect"),
+    ("c", "lose concentration"),
     ("d", "delay"),
     ("s", "step in"),
     ("r", "ready"),

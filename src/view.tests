@@ -818,6 +818,38 @@ test "concentration stops with its last effect, and with no line of its own" {
   table.press(each("e\r", "x"))
   expect table.concentrating().is_empty() and table.titles().is_empty()
   expect not table.log().any(line => line.contains("loses concentration"))
+  expect table.hear("c").is_empty()
+  expect table.screen.contains("Select a combatant who is concentrating.")
+}
+
+test "c ends what the selected combatant is concentrating on, and nothing else" {
+  var table = after_bless()
+  table.select("Cleric")
+  table.press("adodging\r\r\r")
+  expect table.hear("c").sorted()
+    == ["Cleric loses concentration on Bless."] + endings(three_blessed)
+  expect table.news()[0] == "Cleric loses concentration on Bless."
+  expect table.titles() == ["Cleric's Dodging on Cleric"] and table.concentrating().is_empty()
+  table.press("u")
+  expect table.titles().size == 4 and table.concentrating() == ["Cleric"]
+
+  expect not table.hear(" ".repeat(99)).any(line => line.contains("Bless"))
+  heard = table.hear(" ")
+  expect heard[..2] == ["Round 11", "Cleric's turn begins."]
+  expect heard[2..].sorted() == endings(three_blessed) and table.concentrating().is_empty()
+}
+
+test "losing concentration ends even an effect that's held" {
+  var table = after("{five}{down}acommand\r\r\t\r   ")
+  expect table.effects() == ["Cleric's Command on Wizard held until Cleric's turn"]
+  table.select("Cleric")
+  expect table.hear("c")
+    == ["Cleric loses concentration on Command.", "Cleric's Command on Wizard ends."]
+}
+
+test "the key help has the keys for marks and concentration" {
+  help = after(five).screen.replace("\u{a0}", " ")
+  expect help.contains(each("m mark", "Esc clear marks", "c lose concentration"))
 }
 
 test "the same spell joins a casting until its caster's next turn, and then replaces it" {
@@ -873,6 +905,7 @@ const any_keys = [
   "x",
   "e",
   "m",
+  "c",
   "u",
   "n",
   "[",
@@ -972,6 +1005,7 @@ fn Table.take_step(edit self, step: Step, name: Str, model: Model, edit rng: ran
     :ready => @press("r")
     :undo => @press("u")
     :clear_marks => @press(escape)
+    :break_concentration(place) => @press("{select(place)}c")
     :mark(place) => @press("{select(place)}m")
     :step_in(place) => @press("{select(place)}s")
     :trigger(place) => @press("{select(place)}t")
