@@ -41,6 +41,14 @@ const concentration_spells = keys([
   "Spirit Guardians, True Strike, Web",
 ])
 
+const incapacitating = keys([
+  "Banishment, Hideous Laughter, Hold Monster, Hold Person, Hypnotic Pattern, Incapacitated",
+  "Paralyzed, Petrified, Sleep, Stunned, Stunning Strike, Unconscious",
+])
+
+// Whether a target of this loses concentration.
+pub fn incapacitates(name: Str) -> Bool { incapacitating.has(unicode.name_key(name)) }
+
 pub fn suggests_concentration(name: Str) -> Bool {
   concentration_spells.has(unicode.name_key(name))
 }

@@ -35,3 +35,10 @@ test "concentration is suggested for just the spells that need it" {
       + "Spirit Guardians, True Strike, Web"
   expect not suggests_concentration("Moonbeam")
 }
+
+test "just these cost their targets concentration" {
+  expect names_matching("").filter(name => incapacitates(name)).join(", ")
+    == "Banishment, Hideous Laughter, Hold Monster, Hold Person, Hypnotic Pattern, Incapacitated, "
+      + "Paralyzed, Petrified, Sleep, Stunned, Stunning Strike, Unconscious"
+  expect not incapacitates(each("Hold", "Stunned twice"))
+}

@@ -510,8 +510,16 @@ fn Encounter.joined_by(self, casting: Casting) -> Text? {
 
 // Those whose concentration this casting would end, in initiative order.
 pub fn Encounter.broken_by(self, casting: Casting) -> List<Id<Combatant>> {
-  starts_anew = casting.concentrates and @joined_by(casting) is none
-  @order.filter(id => id == casting.caster and starts_anew and @concentration_of(id) is not none)
+  incapacitates = catalog.incapacitates(casting.name)
+  @order.filter(id => {
+    is_at_risk = if id == casting.caster and casting.concentrates {
+      @joined_by(casting) is none
+    } else {
+      incapacitates and casting.targets.has(id)
+    }
+
+    is_at_risk and @concentration_of(id) is not none
+  })
 }
 
 // Anyone can cast at any time, since a reaction is cast in someone else's turn.

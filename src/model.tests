@@ -12,7 +12,8 @@ pub type Presses = Int where 1 <= it <= 5
 
 // These suggest different durations. "Hold" isn't in the catalog, but finds two that are.
 pub const spell_names = [
-  "Bless", "Shield", "Hex", "Guiding Bolt", "Shocking Grasp", "Command", "Hold", "hold",
+  "Bless", "Shield", "Hex", "Guiding Bolt", "Shocking Grasp", "Command", "Hold", "hold", "Stunned",
+  "Hypnotic Pattern",
 ]
 
 pub type SpellName = Int where 0 <= it < spell_names.size
@@ -149,7 +150,11 @@ pub fn Model.losses(self, casting: [Spell]) -> List<(Text, Text)> {
   for seat in @seats {
     name = @concentration(seat.name) else continue
     if seat.name == spell.caster and @joins(spell) { continue }
-    if seat.name == spell.caster and spell.concentrates { losses.push((seat.name, name)) }
+    is_incapacitated =
+      spell.name is "Stunned" | "Hypnotic Pattern" and casting.any(one => one.target == seat.name)
+    if is_incapacitated or (seat.name == spell.caster and spell.concentrates) {
+      losses.push((seat.name, name))
+    }
   }
 
   losses

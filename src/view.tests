@@ -464,7 +464,7 @@ fn Table.expect_turn_in_view(self, name: Str, is_acting: Bool) {
   expect row.contains(" {name} ") and @screen.contains("╮╭ {name} ─")
 }
 
-test "in a crowded fight, the order scrolls to each turn" {
+test "in a crowded fight, the order scrolls to each turn, and a question has room for its losses" {
   var table = after("n")
   for number in 1..=12 { table.press("Fighter {number} {30 - number}\r") }
   table.press("\r")
@@ -481,6 +481,14 @@ test "in a crowded fight, the order scrolls to each turn" {
     table.press(" ")
     table.expect_turn_in_view("Fighter {presses / 2 % 12 + 1}", presses % 2 == 1)
   }
+
+  // Each of the first four casts Blur on itself, and the fifth puts everyone to sleep.
+  for place in 0..4 { table.press("{select(place)}ablur\r\r\r") }
+  table.press("{home}{"m{down}".repeat(12)}{select(4)}asleep\r")
+  expect table.row() == "Fighter 5"
+  table.press("\r")
+  expect table.forecast() == List.filled_by(4, at => "Ends Fighter {at + 1}'s Blur.")
+  expect table.row() == "for 10 rounds"
 }
 
 test "whoever is acting or up is in view after each turn, on any screen from 50 by 7" (seed: u64) {
@@ -845,6 +853,72 @@ test "losing concentration ends even an effect that's held" {
   table.select("Cleric")
   expect table.hear("c")
     == ["Cleric loses concentration on Command.", "Cleric's Command on Wizard ends."]
+}
+
+test "an incapacitating casting names and ends each target's concentration" {
+  var table = after_bless()
+  table.press("  ")
+  table.select("Orc")
+  table.press("aMoonbeam\r\r")
+  expect table.screen.contains("Concentration: off")
+  table.press("\t10\r  ")
+  table.mark(["Wizard", "Cleric"])
+  table.press("ahold person\r\r")
+  expect table.forecast() == ["Ends Cleric's Bless.", "Ends Wizard's Moonbeam."]
+  heard = table.hear("\r")
+  expect heard[..3] == [
+    "Orc puts Hold Person on Cleric and Wizard, for 10 rounds.",
+    "Cleric loses concentration on Bless.",
+    "Wizard loses concentration on Moonbeam.",
+  ]
+  expect heard[3..].sorted() == endings(three_blessed + ["Wizard's Moonbeam on Orc"])
+  expect table.titles() == ["Orc's Hold Person on Cleric", "Orc's Hold Person on Wizard"]
+  expect table.concentrating() == ["Orc"]
+}
+
+test "a casting doesn't end itself, and its incapacitated caster can still cast" {
+  var table = after(five)
+  table.mark(["Cleric", "Orc"])
+  table.press("ahypnotic\r\r\r")
+  hypnotized: List<Text> = [
+    "Cleric's Hypnotic Pattern on Cleric",
+    "Cleric's Hypnotic Pattern on Orc",
+  ]
+  expect table.titles() == hypnotized and table.concentrating() == ["Cleric"]
+  table.select("Rogue")
+  expect table.hear("ahaste\r\r\t\r") == ["Cleric puts Haste on Rogue, for 10 rounds."]
+  table.select("Goblin")
+  expect table.hear("abane\r\r\r")[2..].sorted() == endings(hypnotized)
+  expect table.titles() == ["Cleric's Bane on Goblin", "Cleric's Haste on Rogue"]
+
+  table.mark(["Goblin", "Rogue"])
+  table.press("< ")
+  expect table.starred() == ["Rogue", "Goblin"]
+  table.select("Goblin")
+  table.press("xu")
+  expect table.starred() == ["Rogue"]
+  expect table.hear(escape).is_empty() and table.starred().is_empty()
+}
+
+test "a casting doesn't end the one that it joins, but with concentration off it joins nothing" {
+  var table = after("{five}{down}ahypnotic\r\r\r{up}ahypnotic\r\r")
+  expect table.forecast().is_empty()
+  table.press("\r")
+  expect table.titles().size == 2
+  table.press("uahypnotic\r\r\t")
+  expect table.forecast() == ["Ends Cleric's Hypnotic Pattern."]
+  table.press("\r")
+  expect table.titles() == ["Cleric's Hypnotic Pattern on Cleric"]
+    and table.concentrating().is_empty()
+}
+
+test "a concentration that's lost for two reasons is named and announced once" {
+  var table = after_bless()
+  table.select("Cleric")
+  table.press("ahold person\r\r")
+  expect table.forecast() == ["Ends Cleric's Bless."]
+  expect table.hear("\r").count(line => line.contains("loses concentration")) == 1
+  expect table.titles() == ["Cleric's Hold Person on Cleric"]
 }
 
 test "the key help has the keys for marks and concentration" {
