@@ -20,6 +20,9 @@ const count_hint = "Type a number of rounds, as in 2 or 2 rounds."
 const line_endings = ascii_set("\r\n")
 const warning_style = Style { color: :red, bold: true }
 
+// The concentration setting, the separator, and a highlighted row, which may wrap.
+const rows_around_losses = 4
+
 const common_durations: List<Lasts> = [
   :until_start(:caster),
   :until_end(:caster),
@@ -118,17 +121,14 @@ fn pick(
   claim identical(app.fight, old app.fight)
 
   var picked: Size? = none
-  ui.dialog(
-    title,
-    title,
-    width: :fixed(76),
-    height: :fixed(13 + (stakes?.losses.size else 0)),
-    () => {
-      is_submitted = ui.text_input("search", edit app.typed, placeholder: placeholder)
-      if ui.has_changed("typed", app.typed) { app.choice = 0 }
-      if choices.is_empty() and not if_empty.is_empty() { ui.text(if_empty, style: warning_style) }
-      if stakes is some(shown) { show_stakes(shown) }
-      ui.separator()
+  losses = stakes?.losses.size else 0
+  ui.dialog(title, title, width: :fixed(76), height: :fixed(13 + losses), () => {
+    is_submitted = ui.text_input("search", edit app.typed, placeholder: placeholder)
+    if ui.has_changed("typed", app.typed) { app.choice = 0 }
+    if choices.is_empty() and not if_empty.is_empty() { ui.text(if_empty, style: warning_style) }
+    ui.with_size((columns, rows) => {
+      if stakes is some(shown) { show_stakes(shown, columns, rows) }
+      if losses == 0 or rows > rows_around_losses { ui.separator() }
       app.choice = ui.list(
         "choices",
         choices.size,
@@ -136,20 +136,35 @@ fn pick(
         takes_focus: false,
         at => choice_row(choices[at]),
       )
+    })
 
-      if is_submitted and app.choice < choices.size { picked = app.choice }
-      if ui.is_pressed(:escape) { app.close_dialog() }
-      ui.styled_text(hints([("↑↓", "highlight"), ("Enter", "choose"), ("Esc", "cancel")]))
-    },
-  )
+    if is_submitted and app.choice < choices.size { picked = app.choice }
+    if ui.is_pressed(:escape) { app.close_dialog() }
+    ui.styled_text(hints([("↑↓", "highlight"), ("Enter", "choose"), ("Esc", "cancel")]))
+  })
 
   picked
 }
 
-fn show_stakes(stakes: Stakes) {
+// Each loss has a row to itself if there's room. If not they run together, and then they scroll.
+fn show_stakes(stakes: Stakes, columns: Size, rows: Size) {
   setting = Run { text: "Concentration: {if stakes.concentrates { "on" } else { "off" }}  " }
   ui.styled_text([setting] + hints([("Tab", "switch")]))
-  for loss in stakes.losses { ui.text(loss, style: warning_style) }
+  if stakes.losses.is_empty() { return }
+
+  room = max(rows - rows_around_losses, 1)
+  for gap in ["\n", " "] {
+    text = stakes.losses.join(gap)
+    if tui.wrap([Run { text }], max(columns, 1)).size <= room {
+      return ui.text(text, style: warning_style)
+    }
+  }
+
+  ui.scroll("losses", takes_focus: false, height: :fixed(max(room - 1, 1)), () => {
+    ui.text(stakes.losses.join(" "), style: warning_style)
+  })
+
+  ui.label("{stakes.losses.size} would end. Press Page Down for the rest")
 }
 
 // A row that's too long wraps, since any part of it may be what tells it from another.

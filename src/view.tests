@@ -1208,3 +1208,58 @@ test "what a picker acts on could be read in full, on any screen from 60 by 10" 
   ended = table.read_and_choose(rng.below(3))
   expect (table.effects() + [ended]).sorted() == before.sorted()
 }
+
+const page_up = "\x1b[5~"
+const page_down = "\x1b[6~"
+
+// The words inside the open picker, with one space between them.
+fn Table.question(self) -> Text {
+  lines = @screen.lines().map(line => line.char_list())
+  top = @screen.lines().find_where(line => line.contains("╭ How long"))
+    else panic("it asks how long")
+  left = @screen.lines()[top].cut_text("╭ How long").0.char_count()
+  var text = ""
+  for line in lines[top + 1..] {
+    if line[left] != '│' { break }
+    for c in line[left + 1..] {
+      if c == '│' { break }
+      text.push_char(c)
+    }
+
+    text.add(" ")
+  }
+
+  text.words().list().join(" ")
+}
+
+test "every loss and the highlighted row can be read, on any screen from 60 by 10" {
+  set_time_limit(120s)
+  name = each("Al", "Ancient Red Dragon")
+  count = each(1, 3, 12)
+  var table =
+    after("n{"{name} 10\r".repeat(count)}\r{"ashield of faith\r\r\r{down}".repeat(count)}")
+  table.press("{home}{"m{down}".repeat(count)}")
+  expected =
+    table.app.fight.order.map(id => "Ends {table.app.fight.name_of(id)}'s Shield of Faith.")
+  table.press("astunned\r\r{down}")
+  for size in [(60, 10), (60, 11), (80, 10), (60, 13), (70, 16), (60, 24), (80, 24)] {
+    table.session.resize(size)
+    table.press("")
+    expect table.row() == "until the end of {table.selected_name()}'s next turn"
+    if not table.screen.contains("{count} would end. Press Page Down for the rest") {
+      expect table.question().contains(expected.join(" "))
+      continue
+    }
+
+    expect size != (80, 24)
+    var seen = Set<Text>()
+    table.press(page_up.repeat(12))
+    for _ in 0..12 {
+      for word in table.question().words() { seen.add(word) }
+      table.press(page_down)
+    }
+
+    expect expected.all(sentence => sentence.words().all(word => seen.has(word)))
+    expect table.row() == "until the end of {table.selected_name()}'s next turn"
+  }
+}
