@@ -98,6 +98,9 @@ pub fn App.select(edit self, place: Size) { @selected = place }
 
 pub fn App.toggle_mark(edit self, id: Id<Combatant>) {
   require @fight.combatants.has(id)
+  claim every other: Id<Combatant> {
+    @marked.has(other) == ((old @marked).has(other) != (other == id))
+  }
 
   if @marked.has(id) { _ = @marked.swap_remove(id) } else { @marked.add(id) }
 }

@@ -490,17 +490,36 @@ fn drop_expired(edit effects: IdMap<Effect>, combatants: IdMap<Combatant>) {
 
 // The name of the casting that this combatant is concentrating on.
 pub fn Encounter.concentration_of(self, caster: Id<Combatant>) -> Text? {
-  (try @concentrated_effect(caster)).concentration
+  claim (result is not none) == any id: Id<Effect> {
+    @effects.get(id) is some(effect)
+      and effect.concentration is not none
+      and effect.caster == caster
+  }
+
+  claim every id: Id<Effect> {
+    if @effects.get(id) is some(effect) and effect.needs_concentration_of(caster) {
+      result == effect.concentration
+    }
+  }
+
+  @effects.at(try @concentrated_effect(caster)).concentration
 }
 
 // Any one of the effects that this combatant is concentrating on.
-fn Encounter.concentrated_effect(self, caster: Id<Combatant>) -> read Effect? {
-  @effects.values.first_where(effect => effect.needs_concentration_of(caster))
+fn Encounter.concentrated_effect(self, caster: Id<Combatant>) -> Id<Effect>? {
+  claim match result {
+    some(id) => @effects.get(id) is some(effect) and effect.needs_concentration_of(caster)
+    none => every id: Id<Effect> {
+      if @effects.get(id) is some(effect) { not effect.needs_concentration_of(caster) }
+    }
+  }
+
+  @effects.id_at(try @effects.values.find_where(effect => effect.needs_concentration_of(caster)))
 }
 
 // The name of the earlier casting that this one would join.
 fn Encounter.joined_by(self, casting: Casting) -> Text? {
-  earlier = try @concentrated_effect(casting.caster)
+  earlier = @effects.at(try @concentrated_effect(casting.caster))
   name = try earlier.concentration
   joins = casting.concentrates
     and unicode.name_key(name) == unicode.name_key(casting.name)
@@ -510,6 +529,14 @@ fn Encounter.joined_by(self, casting: Casting) -> Text? {
 
 // Those whose concentration this casting would end, in initiative order.
 pub fn Encounter.broken_by(self, casting: Casting) -> List<Id<Combatant>> {
+  claim result.all_distinct(id => id)
+  claim every id in result { @concentration_of(id) is not none }
+  claim every id: Id<Effect> {
+    if @effects.get(id) is some(effect) and effect.concentration is not none {
+      result.has(effect.caster) == breaks(self, casting, effect)
+    }
+  }
+
   incapacitates = catalog.incapacitates(casting.name)
   @order.filter(id => {
     is_at_risk = if id == casting.caster and casting.concentrates {
@@ -522,12 +549,30 @@ pub fn Encounter.broken_by(self, casting: Casting) -> List<Id<Combatant>> {
   })
 }
 
+// Whether a casting ends this effect, which its caster is concentrating on.
+spec fn breaks(fight: Encounter, casting: Casting, effect: Effect) -> Bool {
+  is_recast = casting.concentrates and casting.caster == effect.caster
+  is_incapacitated = catalog.incapacitates(casting.name) and casting.targets.has(effect.caster)
+  is_joined = is_recast
+    and catalog.is_same_name(effect.name, casting.name)
+    and fight.combatants.get(effect.caster) is some(caster)
+    and caster.turns_begun == effect.caster_turns
+  (is_recast or is_incapacitated) and not is_joined
+}
+
 // Anyone can cast at any time, since a reaction is cast in someone else's turn.
 pub fn Encounter.apply(edit self, casting: Casting) {
   require @combatants.has(casting.caster) and casting.targets.all(id => @combatants.has(id))
   claim identical(@combatants, old @combatants) and @acting == old @acting
   claim goes_on_each_target_once(old self, self, casting)
   claim ends_just_concentrations_of((old self).broken_by(casting), old self, self)
+
+  // Whatever the rules of concentration say, a bystander loses nothing that it cast.
+  claim every id: Id<Effect> {
+    if (old @effects).get(id) is some(effect) and not @effects.has(id) {
+      effect.caster == casting.caster or casting.targets.has(effect.caster)
+    }
+  }
 
   losers = @broken_by(casting)
   concentration: Text? = if casting.concentrates {
@@ -536,23 +581,52 @@ pub fn Encounter.apply(edit self, casting: Casting) {
     none
   }
 
-  var added = Set<Id<Effect>>()
-  for target in @order {
-    if not casting.targets.has(target) { continue }
-    added.add(@effects.add(Effect {
-      name: casting.name,
-      caster: casting.caster,
-      target,
-      lasts: casting.lasts,
-      caster_turns: @combatants.at(casting.caster).turns_begun,
-      target_turns: @combatants.at(target).turns_begun,
-      concentration,
-    }))
-  }
+  targets = @order.filter(id => casting.targets.has(id))
+  added = add_all(edit @effects, targets.map(target => Effect {
+    name: casting.name,
+    caster: casting.caster,
+    target,
+    lasts: casting.lasts,
+    caster_turns: @combatants.at(casting.caster).turns_begun,
+    target_turns: @combatants.at(target).turns_begun,
+    concentration,
+  }))
 
   @effects.retain(
     (id, effect) => added.has(id) or effect.concentration is none or not losers.has(effect.caster)
   )
+
+  prove every at, target in targets { is_new_on(old self, self, added[at], target) }
+  prove every target in casting.targets {
+    targets.find(target) is some(at) and is_new_on(old self, self, added[at], target)
+  }
+}
+
+// Returns the ids that the new effects were given, in the same order.
+fn add_all(edit effects: IdMap<Effect>, fresh: [Effect]) -> List<Id<Effect>> {
+  claim has_added(old effects, effects, result, fresh)
+
+  var ids = List<Id<Effect>>()
+  for at, effect in fresh {
+    invariant has_added(old effects, effects, ids, fresh[..at])
+
+    ids.push(effects.add(effect))
+  }
+
+  ids
+}
+
+spec fn has_added(
+  before: IdMap<Effect>,
+  after: IdMap<Effect>,
+  ids: [Id<Effect>],
+  fresh: [Effect],
+) -> Bool {
+  ids.size == fresh.size
+    and every at, id in ids {
+      not before.has(id) and identical(after.get(id), some(fresh[at]))
+    }
+    and every id: Id<Effect> { ids.has(id) or identical(after.get(id), before.get(id)) }
 }
 
 // Every effect that these combatants were concentrating on has ended, and no other.

@@ -115,6 +115,11 @@ pub fn of_loss(fight: Encounter, loser: Id<Combatant>) -> Text {
 
 // A sentence for each concentration that the casting would end.
 pub fn forecast(fight: Encounter, casting: Casting) -> List<Text> {
+  claim result.size == fight.broken_by(casting).size
+  claim every at, id in fight.broken_by(casting) {
+    fight.concentration_of(id) is some(name) and result[at] == "Ends {fight.name_of(id)}'s {name}."
+  }
+
   fight.broken_by(casting).map(id => "Ends {fight.name_of(id)}'s {lost_name(fight, id)}.")
 }
 
