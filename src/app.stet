@@ -240,7 +240,7 @@ pub fn App.apply(edit self, casting: Casting) {
   @close_dialog()
   @clear_marks()
   @perform(losers: @fight.broken_by(casting), (edit fight) => {
-    fight.apply(casting)
+    fight.apply(casting)  // allow(slow-guard): it checks each target once, and only at Enter
     news.of_casting(fight, casting)
   })
 }

@@ -164,7 +164,7 @@ fn show_stakes(stakes: Stakes, columns: Size, rows: Size) {
     ui.text(stakes.losses.join(" "), style: warning_style)
   })
 
-  ui.label("{stakes.losses.size} would end. Press Page Down for the rest")
+  ui.label("{stakes.losses.size.with_commas()} would end. Press Page Down for the rest")
 }
 
 // A row that's too long wraps, since any part of it may be what tells it from another.

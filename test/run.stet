@@ -9,13 +9,24 @@ import extra/tui
 const combatants = 12
 const rounds = 100
 const roster_lines = 1000
+const batch = 100
 const home = "\x1b[H"  // selects the first goblin
+const down = "\x1b[B"
 
 // Plays the program's output on `screen`, which is a terminal emulator, until that shows `text`.
 fn wait_for(terminal: net.Conn, edit screen: tui.Pane, text: Str) {
   while not screen.frame(0).text().contains(text) {
     output = tasks.limit_waits(10s, () => terminal.next()) catch _ { none }
     _ = screen.push(output else panic("it didn't show {text}, but {screen.frame(0).text()}"))
+  }
+}
+
+// Goes down the goblins and then the orcs, in batches that fit the terminal's buffer.
+fn press_on_everyone(terminal: net.Conn, edit screen: tui.Pane, keys: Str) {
+  terminal.add("{home}{keys}{"{down}{keys}".repeat(combatants - 1)}".bytes)
+  for orcs in batch..=roster_lines by batch {
+    terminal.add("{down}{keys}".repeat(batch).bytes)
+    wait_for(terminal, edit screen, "╭ Orc {orcs} ─")
   }
 }
 
@@ -51,7 +62,17 @@ fn main() {
   // A far longer roster than any table has is pasted, as from a spreadsheet.
   terminal.add("n\x1b[200~{"Orc\t3\r\n".repeat(roster_lines)}\x1b[201~".bytes)
   wait_for(terminal, edit screen, "Orc {roster_lines} joins at initiative 3.")
-  terminal.add("\rqy".bytes)
+
+  // Everyone concentrates on a spell, and then one casting on all of them ends each of those.
+  everyone = combatants + roster_lines
+  terminal.add("\r ".bytes)
+  press_on_everyone(terminal, edit screen, "ablur\r\r\r")
+  press_on_everyone(terminal, edit screen, "m")
+  terminal.add("asleep\r\r".bytes)
+  wait_for(terminal, edit screen, "{everyone.with_commas()} would end.")
+  terminal.add("\r".bytes)
+  wait_for(terminal, edit screen, "{(1 + 2 * everyone).with_commas()} new announcements.")
+  terminal.add("uqy".bytes)
 
   // Read to the end, since it can't end while the terminal's buffer is full.
   while tasks.limit_waits(10s, () => terminal.next()) is not none {}
