@@ -30,6 +30,12 @@ Space, `d` and `s` select whoever is then acting or up, and the order scrolls to
 In each list, type a few letters or use the arrows, and press Enter. An effect can have any name,
 and its duration can be a number of rounds, typed as `3`, `3r` or `for 3 rounds`.
 
+One trip through `a` is a casting, which gives each target an effect of its own. A caster
+concentrates on one casting at a time. It loses that at `c`, when it casts again with concentration
+on, or when it's stunned, paralyzed or the like, and the duration question names what would end. To
+add a forgotten target, cast the same spell again before the caster's next turn. NOTES.md has the
+details.
+
 ## Try it
 1. Press `n`. Enter `Wizard 18`, `Orc 12` and an empty line.
 2. Press Space to begin the wizard's turn, and Down to select the orc.
@@ -46,9 +52,14 @@ These hold for every change that can be made to an encounter (src/encounter.stet
 - An effect that's timed by its target's next turn ends exactly at that turn's start or end, or if
   its caster hasn't begun a turn by then, as the caster does.
 - No effect ends before its caster has begun a later turn. The only exceptions to these three rules
-  are the next two.
+  are the next three.
 - Removing a combatant ends every effect that it cast or bore, and no other.
 - Ending an effect by hand ends just that one.
+- Losing concentration ends every effect of that casting, and no other. A casting ends its caster's
+  concentration if it has concentration on, and a target's if it incapacitates, but never itself or
+  the one that it joins. Which effects incapacitate is only tested.
+- A combatant concentrates on one casting at most, counting any that joined it.
+- A casting gives each of its targets one new effect, and gives nobody else any.
 - Every active effect has one caster and one target, and both are in the encounter.
 - The order lists everyone once, by initiative. A newcomer, a move and stepping in each put the
   combatant where NOTES.md says, and leave the others in order. Which initiative a combatant has
@@ -64,6 +75,10 @@ swaps in a whole new state instead is only tested.
   and no line is erased. Undoing the change that applied an effect isn't counted as an ending. The
   words that name the effect, and that the line is drawn, are only tested.
 - Every change can be undone, and undo puts the fight back exactly as it was.
+- A casting is one change, with whatever it ends. Its line, and those that say who loses
+  concentration, are only tested.
+- A mark stays until it's switched off or cleared, a casting is applied or its combatant leaves.
+  Nothing but marking makes one, so undo brings none back. That it's drawn is only tested.
 - After a turn begins, ends or is delayed, whoever is acting or up is selected, unless that came of
   an undo or a removal. An action that's refused leaves the selection alone. That the order scrolls
   to show the selection is only tested.
@@ -72,6 +87,9 @@ And in the lists that open over the screen (src/dialogs.stet):
 - Choosing a row acts on the effect, the caster or the duration that the row names, and keeps what
   was chosen before it. Which rows are offered, their wording, that the highlight is drawn on the
   row that Enter chooses, and that no two combatants have one name are only tested.
+- A casting's targets are whoever is marked, or else the selected combatant.
+- The duration question has a sentence for each concentration that Enter ends, and for no other.
+  That those are drawn, which spells start with concentration on, and Tab are only tested.
 - A combatant whose whole name is typed as the caster is offered first.
 - Once a digit is typed, no number of rounds is offered or applied but the one that was typed.
   What's read as a count offers just that many rounds, or nothing if it's out of range. That each
@@ -88,11 +106,12 @@ combatants and effects that are present is checked at run time.
 Random fights, short and long, are compared with a plain model (src/model.tests). They're played
 directly, and also by keys alone, by a player who finds each row by reading the screen. That tests
 what each key does to the fight, the time that an effect is said to have left, and the announcements
-of held effects, lost readied actions and new rounds. It also tests that two of a caster's effects
-that are said to have the same time left run out together.
+of castings, lost concentration, held effects, lost readied actions and new rounds. It also tests
+that two of a caster's effects that are said to have the same time left run out together.
 
 A list's highlighted row is tested to show in full on screens from 60 columns by 10 rows, with names
-of up to 20 characters. From 50 by 7, every ending is tested to be readable in the log, and whoever
-is acting or up to be in view after each turn. Random rosters are pasted, and compared with entering
-the same lines. The rest of the search's ranking, the rest of the layout, scrolling and quitting
-have example tests, and the screen also gets random keys at random sizes.
+of up to 20 characters, and so is what a casting would end, if need be by Page Down. From 50 by 7,
+every ending is tested to be readable in the log, and whoever is acting or up to be in view after
+each turn. Random rosters are pasted, and compared with entering the same lines. The rest of the
+search's ranking, the rest of the layout, scrolling and quitting have example tests, and the screen
+also gets random keys at random sizes.
