@@ -607,11 +607,7 @@ fn add_all(edit effects: IdMap<Effect>, fresh: [Effect]) -> List<Id<Effect>> {
   claim has_added(old effects, effects, result, fresh)
 
   var ids = List<Id<Effect>>()
-  for at, effect in fresh {
-    invariant has_added(old effects, effects, ids, fresh[..at])
-
-    ids.push(effects.add(effect))
-  }
+  for effect in fresh { ids.push(effects.add(effect)) }
 
   ids
 }
