@@ -105,7 +105,11 @@ pub fn App.toggle_mark(edit self, id: Id<Combatant>) {
   if @marked.has(id) { _ = @marked.swap_remove(id) } else { @marked.add(id) }
 }
 
-pub fn App.clear_marks(edit self) { @marked.clear() }
+pub fn App.clear_marks(edit self) {
+  claim @marked.is_empty()
+
+  @marked.clear()
+}
 
 // Whoever is marked, in initiative order, or else the selected combatant.
 pub fn App.targets(self, selected: Id<Combatant>) -> List<Id<Combatant>> {

@@ -461,7 +461,9 @@ test "Space, d and s select whoever is then acting or up, and a refusal or undo 
 fn Table.expect_turn_in_view(self, name: Str, is_acting: Bool) {
   mark = if is_acting { "│▶" } else { "│▷" }
   row = @screen.lines().first_where(line => line.starts_with(mark)) else ""
-  expect row.contains(" {name} ") and @screen.contains("╮╭ {name} ─")
+  is_marked = @app.marked.any(id => @app.fight.name_of(id) == name)
+  expect row.contains(" {if is_marked { "*" } else { "" }}{name} ")
+    and @screen.contains("╮╭ {name} ─")
 }
 
 test "in a crowded fight, the order scrolls to each turn, and a question has room for its losses" {
@@ -498,7 +500,20 @@ test "whoever is acting or up is in view after each turn, on any screen from 50 
 
   // These make tall rows and long announcements, and take the selection and the focus elsewhere.
   effects = "ashield of faith\r\r\t\rachill touch\r\r\t\r"
-  distractions = ["", effects, effects.repeat(3), up, "{up}{up}", down, "\x1b[F", "\t", ">", "u"]
+  distractions = [
+    "",
+    effects,
+    effects.repeat(3),
+    up,
+    "{up}{up}",
+    down,
+    "\x1b[F",
+    "\t",
+    ">",
+    "u",
+    "m",
+    "ablur\r\r\r",
+  ]
   for _ in 0..30 {
     table.press(distractions[rng.below(distractions.size)])
     before = table.selected_name()
