@@ -1,9 +1,9 @@
 # Notes
 
 ## Open questions about the spec
-- Should a casting that joins another skip a target that already has the first? For now it doesn't.
-  "A casting goes on each of its targets once" is read as being about one trip through `a`, so that
-  target gets a second effect, as it always has. Losing concentration ends both.
+- Should `-` take off an effect's last round before its caster has begun a later turn? For now it's
+  refused, with a warning that points to `e`. The ticket says that such an effect "has run out",
+  but SPEC.md and rule 2 say that none runs out that soon, and the ticket doesn't lift that rule.
 
 ## Rules that must always hold
 1. An effect that lasts until the start of its caster's next turn ends at the moment that turn
@@ -24,6 +24,8 @@
 11. Applying a casting ends just the concentrations that its question named.
 12. A casting goes on each of its targets once, and one undo takes it all back, with whatever it
     ended.
+13. Lengthening or shortening changes only the chosen effect, and never by more than one round. One
+    undo takes that back, with any ending that it brought.
 
 ## Other rules
 - An effect that's timed by its target's turn is held until its caster has begun a later turn. If
@@ -55,7 +57,14 @@
   before the endings. One that stops in any other way, as when its caster is removed, gets no line.
 - If the screen is too small for every concentration that a casting would end, the question says
   how many there are, and Page Up and Page Down scroll them.
-- An effect of N rounds ends as its caster begins the Nth turn after it was applied.
+- An effect of N rounds ends as its caster begins the Nth turn after it was applied. `+` and `-`
+  change N by one, and leave its caster, target and concentration as they are.
+- `+` and `-` offer the effects on or from the selected combatant that were given a number of
+  rounds, even those in their last. With none, they're refused. They work during a turn and between
+  turns, and they neither use nor clear the marks.
+- An effect whose last round is taken off runs out at once, unless rule 2 forbids that.
+- Lengthening is refused if N, which includes the rounds that have passed, would go above
+  9,223,372,036,854,775,807. Enter closes the list even if the change is refused.
 - A count of rounds is a whole number, which may have `for` before it, and `rounds` or any beginning
   of that word after it. Case doesn't matter, nor do spaces around those parts.
 - A count of 1 or more that fits in 64 bits offers only that many rounds. Any other text that begins
@@ -63,7 +72,8 @@
   name. The question then says how to write a count, and Enter leaves it open.
 - Any other text with a digit offers no duration in rounds, but still finds those that name a
   combatant such as Goblin 2.
-- Applying an effect again adds a second one, with its own duration.
+- Applying an effect again adds a second one, with its own duration, even if its casting joins the
+  first one's.
 - In every list, a combatant or any other row whose whole name is what was typed comes first,
   ignoring case and the spaces around it. The offer of a new effect by that name stays last.
 - The suggested caster is whoever is acting, or between turns the selected combatant. The suggested
