@@ -15,6 +15,7 @@ the right moment even when its caster delays or moves in the order. The encounte
 | `m`, Esc | Mark or unmark the selected combatant (`*`), or clear all marks. |
 | `a` | Applies an effect to whoever is marked, or else to the selected combatant. Pick the effect, its caster and its duration. |
 | `e` | Ends an effect on or from the selected combatant, as after a saving throw. |
+| `+` | Lengthens an effect on or from the selected combatant by a round, if it was given a number of rounds. |
 | `c` | The selected combatant loses concentration, as after a failed save. |
 | `d`, `s` | Between turns, whoever is up delays, or the selected combatant steps in from its delay. |
 | `r`, `t` | Whoever is acting readies an action, or the selected combatant takes the one it readied. |

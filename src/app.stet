@@ -1,7 +1,7 @@
 // The state of the interface, and what the game master can do to it.
 import idmap { Id }
 import unicode
-import ./effect { Casting, Effect }
+import ./effect { Adjustment, Casting, Effect }
 import ./encounter { Combatant, Direction, Encounter, Refusal }
 import ./news { Announcement }
 
@@ -13,6 +13,7 @@ pub type Dialog =
   | choosing_caster(Casting)
   | choosing_duration(Casting)
   | dismissing(Id<Combatant>)
+  | adjusting(Id<Combatant>, Adjustment)
   | quitting
 
 // A change that can be undone.
@@ -268,6 +269,24 @@ pub fn App.dismiss(edit self, id: Id<Effect>) {
   @perform((edit fight) => {
     headline = "{fight.effects.at(id).name} is dismissed."
     fight.dismiss(id)
+    headline
+  })
+}
+
+// Asks which of the selected combatant's effects to adjust, if there's any to choose.
+pub fn App.ask_to_adjust(edit self, adjustment: Adjustment) {
+  if @selected_combatant() is some(id) and not @fight.adjustable_effects(id).is_empty() {
+    @open(:adjusting(id, adjustment))
+  } else {
+    @warning.add("Select a combatant with an effect that's counted in rounds.")
+  }
+}
+
+pub fn App.adjust(edit self, id: Id<Effect>, adjustment: Adjustment) {
+  @close_dialog()
+  @perform((edit fight) => {
+    headline = "{news.title(fight, fight.effects.at(id))} is {adjustment.participle} by a round."
+    fight.adjust(id, adjustment)
     headline
   })
 }

@@ -5,7 +5,7 @@ import extra/term_ui as ui
 import extra/tui { Run, Style }
 import ./app { App, parse_combatant, with_plain_spaces }
 import ./catalog
-import ./effect { Casting, Lasts, Rounds }
+import ./effect { Adjustment, Casting, Effect, Lasts, Rounds }
 import ./encounter { Combatant }
 import ./news
 
@@ -40,6 +40,7 @@ pub fn show(edit app: App) {
     :choosing_caster(draft) => choose_caster(edit app, draft)
     :choosing_duration(draft) => choose_duration(edit app, draft)
     :dismissing(combatant) => choose_dismissal(edit app, combatant)
+    :adjusting(combatant, adjustment) => choose_to_adjust(edit app, combatant, adjustment)
     :quitting => confirm_quit(edit app)
   }
 }
@@ -190,7 +191,7 @@ fn targets_in_title(app: App, targets: [Id<Combatant>]) -> Text {
   if targets is [only] { "{app.fight.name_of(only)}" } else { "{targets.size} targets" }
 }
 
-// This picker and the three below each claim to act on what the chosen row says, and to act just if
+// This picker and the four below each claim to act on what the chosen row says, and to act just if
 // a row was chosen.
 fn choose_effect(edit app: App, selected: Id<Combatant>) {
   claim App.open.calls.size == Int(pick returned some(_))
@@ -390,7 +391,19 @@ fn choose_dismissal(edit app: App, combatant: Id<Combatant>) {
       and news.time_left(old app.fight, effect) == rows[row].detail
   }
 
-  ids = app.fight.effects_on(combatant) + app.fight.effects_on_others(combatant)
+  title = "End an effect on or from {app.fight.name_of(combatant)}"
+  id = pick_active_effect(edit app, title, app.fight.effects_on_or_from(combatant)) else return
+  app.dismiss(id)
+}
+
+fn choose_to_adjust(edit app: App, combatant: Id<Combatant>, adjustment: Adjustment) {
+  title = "{adjustment.verb} an effect on or from {app.fight.name_of(combatant)}"
+  id = pick_active_effect(edit app, title, app.fight.adjustable_effects(combatant)) else return
+  app.adjust(id, adjustment)
+}
+
+// Lists these effects, each with its time left. Returns the highlighted one at Enter.
+fn pick_active_effect(edit app: App, title: Str, ids: [Id<Effect>]) -> Id<Effect>? {
   titles = ids.map(id => news.title(app.fight, app.fight.effects.at(id)))
   found = catalog.matches(app.typed, titles)
   choices = found.map(at => Choice {
@@ -398,7 +411,6 @@ fn choose_dismissal(edit app: App, combatant: Id<Combatant>) {
     detail: news.time_left(app.fight, app.fight.effects.at(ids[at])),
   })
 
-  title = "End an effect on or from {app.fight.name_of(combatant)}"
-  at = pick(edit app, title, "a few letters of an effect", choices) else return
-  app.dismiss(ids[found[at]])
+  at = try pick(edit app, title, "a few letters of an effect", choices)
+  ids[found[at]]
 }

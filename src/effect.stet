@@ -14,6 +14,11 @@ pub type Lasts =
   | rounds(Rounds)  // until the caster has begun this many more turns
   | until_ended     // by hand
 
+// A correction to an effect's number of rounds.
+pub table Adjustment | rounds: Int | verb: Str  | participle: Str {
+  lengthen           | 1           | "Lengthen" | "lengthened"
+}
+
 // One use of a spell or a condition, which gives each of its targets an effect.
 pub data Casting {
   name: Text,

@@ -5,7 +5,7 @@
 import idmap { Id, IdMap }
 import unicode
 import ./catalog
-import ./effect { Casting, Effect }
+import ./effect { Adjustment, Casting, Effect }
 
 pub type Direction = up | down
 
@@ -31,6 +31,7 @@ pub table Refusal   | message: Str {
   not_readied       | "Select a combatant who has readied an action."
   not_concentrating | "Select a combatant who is concentrating."
   nobody_to_pass    | "There's nobody left to move past."
+  too_many_rounds   | "This effect can't last any more rounds."
 }
 
 pub type Encounter {
@@ -104,7 +105,7 @@ pub type Encounter {
   claim every method { passes_over_no_newcomer(old self, self) }
   claim every method except [delay] { delays_nobody(old self, self) }
   claim every method except [ready, trigger] { keeps_readied_actions(old self, self) }
-  claim every method { never_alters_an_effect(old self, self) }
+  claim every method except [adjust] { never_alters_an_effect(old self, self) }
   claim every method except [apply] { adds_no_effect(old self, self) }
 
   // These three are about effects running out. The methods that they leave out end effects at the
@@ -294,6 +295,15 @@ pub fn Encounter.effects_on(self, target: Id<Combatant>) -> List<Id<Effect>> {
 pub fn Encounter.effects_on_others(self, caster: Id<Combatant>) -> List<Id<Effect>> {
   cast = @effects.ids().filter(id => @effects.at(id).caster == caster)
   @by_name(cast.filter(id => @effects.at(id).target != caster))
+}
+
+pub fn Encounter.effects_on_or_from(self, combatant: Id<Combatant>) -> List<Id<Effect>> {
+  @effects_on(combatant) + @effects_on_others(combatant)
+}
+
+// The effects on or from a combatant that were given a number of rounds.
+pub fn Encounter.adjustable_effects(self, combatant: Id<Combatant>) -> List<Id<Effect>> {
+  @effects_on_or_from(combatant).filter(id => @effects.at(id).lasts is :rounds(_))
 }
 
 fn Encounter.by_name(self, ids: [Id<Effect>]) -> List<Id<Effect>> {
@@ -691,6 +701,15 @@ pub fn Encounter.dismiss(edit self, dismissed: Id<Effect>) {
   claim @acting == old @acting
 
   _ = @effects.remove(dismissed)
+}
+
+// Changes an effect's whole count of rounds, which still runs from when it was applied.
+pub fn Encounter.adjust(edit self, adjusted: Id<Effect>, adjustment: Adjustment) {
+  require @effects.get(adjusted) is some(effect) and effect.lasts is :rounds(_)
+
+  :rounds(rounds) = @effects.at(adjusted).lasts else panic("it was given a number of rounds")
+  count = rounds.checked_add(adjustment.rounds) else fail Refusal.too_many_rounds
+  @effects.at(adjusted).lasts = :rounds(count)
 }
 
 // If it was this combatant's turn, the fight is now between turns.

@@ -47,6 +47,7 @@ fn handle_keys(edit app: App) {
   if ui.is_pressed(:char('r')) { app.ready() }
   if ui.is_pressed(:char('n')) { app.open(:adding) }
   if ui.is_pressed(:char('u')) { app.undo() }
+  if ui.is_pressed(:char('+')) { app.ask_to_adjust(:lengthen) }
   if ui.is_pressed(:escape) { app.clear_marks() }
   if ui.is_pressed(:char('q')) {
     if app.fight.order.is_empty() { ui.quit() } else { app.open(:quitting) }
@@ -72,6 +73,7 @@ fn key_help(app: App) {
     ("m", "mark"),
     ("Esc", "clear marks"),
     ("e", "end effect"),
+    ("+", "lengthen"),
     ("c", "lose concentration"),
     ("d", "delay"),
     ("s", "step in"),
