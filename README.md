@@ -15,7 +15,7 @@ the right moment even when its caster delays or moves in the order. The encounte
 | `m`, Esc | Mark or unmark the selected combatant (`*`), or clear all marks. |
 | `a` | Applies an effect to whoever is marked, or else to the selected combatant. Pick the effect, its caster and its duration. |
 | `e` | Ends an effect on or from the selected combatant, as after a saving throw. |
-| `+` | Lengthens an effect on or from the selected combatant by a round, if it was given a number of rounds. |
+| `+`, `-` | Lengthen or shorten an effect on or from the selected combatant by a round, if it was given a number of rounds. |
 | `c` | The selected combatant loses concentration, as after a failed save. |
 | `d`, `s` | Between turns, whoever is up delays, or the selected combatant steps in from its delay. |
 | `r`, `t` | Whoever is acting readies an action, or the selected combatant takes the one it readied. |
@@ -36,6 +36,10 @@ concentrates on one casting at a time. It loses that at `c`, when it casts again
 on, or when it's stunned, paralyzed or the like, and the duration question names what would end. To
 add a forgotten target, cast the same spell again before the caster's next turn. NOTES.md has the
 details.
+
+`+` and `-` change one effect, and leave the rest of its casting alone. An effect whose last round is
+taken off runs out. No effect may run out before its caster has begun a later turn, so until then
+`-` refuses to take its last round, and `e` is the way to end it.
 
 ## Try it
 1. Press `n`. Enter `Wizard 18`, `Orc 12` and an empty line.

@@ -16,6 +16,7 @@ data Choice { name: Text, detail: Text = "" }
 data Stakes { concentrates: Bool, losses: List<Text> }
 
 const no_break_space = "\u{a0}"
+const word_joiner = "\u{2060}"
 const count_hint = "Type a number of rounds, as in 2 or 2 rounds."
 const line_endings = ascii_set("\r\n")
 const warning_style = Style { color: :red, bold: true }
@@ -45,10 +46,14 @@ pub fn show(edit app: App) {
   }
 }
 
-// Lists keys, each with what it does. No-break spaces keep each pair on one row.
+// Lists keys, each with what it does. No-break spaces keep each pair on one row. After a hyphen,
+// that takes a word joiner too.
 pub fn hints(keys: [(Str, Str)]) -> List<Run> {
   keys.flat_map(((key, action)) => [
-    Run { text: key.replace(" ", no_break_space), style: Style { color: :cyan, bold: true } },
+    Run {
+      text: key.replace(" ", no_break_space).replace("-", "-{word_joiner}"),
+      style: Style { color: :cyan, bold: true },
+    },
     Run { text: " {action}".replace(" ", no_break_space) + "  " },
   ])
 }

@@ -17,6 +17,7 @@ pub type Lasts =
 // A correction to an effect's number of rounds.
 pub table Adjustment | rounds: Int | verb: Str  | participle: Str {
   lengthen           | 1           | "Lengthen" | "lengthened"
+  shorten            | -1          | "Shorten"  | "shortened"
 }
 
 // One use of a spell or a condition, which gives each of its targets an effect.

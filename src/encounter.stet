@@ -5,7 +5,7 @@
 import idmap { Id, IdMap }
 import unicode
 import ./catalog
-import ./effect { Adjustment, Casting, Effect }
+import ./effect { Adjustment, Casting, Effect, Rounds }
 
 pub type Direction = up | down
 
@@ -32,6 +32,7 @@ pub table Refusal   | message: Str {
   not_concentrating | "Select a combatant who is concentrating."
   nobody_to_pass    | "There's nobody left to move past."
   too_many_rounds   | "This effect can't last any more rounds."
+  too_soon_to_end   | "It can't run out before its caster's turn. End it with e."
 }
 
 pub type Encounter {
@@ -116,7 +117,7 @@ pub type Encounter {
   claim every method except [remove, dismiss, apply, break_concentration] {
     ends_nothing_early(old self, self)
   }
-  claim every method except [remove, dismiss, apply, break_concentration] {
+  claim every method except [remove, dismiss, apply, break_concentration, adjust] {
     ends_each_at_its_moment(old self, self)
   }
 
@@ -709,7 +710,11 @@ pub fn Encounter.adjust(edit self, adjusted: Id<Effect>, adjustment: Adjustment)
 
   :rounds(rounds) = @effects.at(adjusted).lasts else panic("it was given a number of rounds")
   count = rounds.checked_add(adjustment.rounds) else fail Refusal.too_many_rounds
-  @effects.at(adjusted).lasts = :rounds(count)
+
+  // A count only comes down to 0 before the caster has begun a later turn, when nothing may run
+  // out.
+  @effects.at(adjusted).lasts = :rounds(Rounds.of(count) else fail Refusal.too_soon_to_end)
+  drop_expired(edit @effects, @combatants)
 }
 
 // If it was this combatant's turn, the fight is now between turns.

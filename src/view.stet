@@ -48,6 +48,7 @@ fn handle_keys(edit app: App) {
   if ui.is_pressed(:char('n')) { app.open(:adding) }
   if ui.is_pressed(:char('u')) { app.undo() }
   if ui.is_pressed(:char('+')) { app.ask_to_adjust(:lengthen) }
+  if ui.is_pressed(:char('-')) { app.ask_to_adjust(:shorten) }
   if ui.is_pressed(:escape) { app.clear_marks() }
   if ui.is_pressed(:char('q')) {
     if app.fight.order.is_empty() { ui.quit() } else { app.open(:quitting) }
@@ -74,6 +75,7 @@ fn key_help(app: App) {
     ("Esc", "clear marks"),
     ("e", "end effect"),
     ("+", "lengthen"),
+    ("-", "shorten"),
     ("c", "lose concentration"),
     ("d", "delay"),
     ("s", "step in"),

@@ -978,10 +978,11 @@ test "Tab keeps what was typed and the highlight" {
     == after("{five}abless\r\rend{down}").row()
 }
 
+// Cleric's first turn has begun.
+const trio = "nCleric 20\rWizard 18\rOrc 12\r\r "
+
 // Cleric, in its first turn, has put Bless on Orc, who is selected.
-fn orc_blessed(rounds: Int) -> Table {
-  after("nCleric 20\rWizard 18\rOrc 12\r\r {down}{down}abless\r\r{rounds}\r")
-}
+fn orc_blessed(rounds: Int) -> Table { after("{trio}{down}{down}abless\r\r{rounds}\r") }
 
 // Presses Space until the status line reads like this, and expects no effect to end before then.
 fn Table.play_until(edit self, status: Str) {
@@ -1012,9 +1013,59 @@ test "+ adds a round to an effect" {
   expect table.news() == ["Round 5", "Cleric's turn begins.", "Cleric's Bless on Orc ends."]
 }
 
+test "- takes a round off one effect, and leaves the marks and the rest of its casting" {
+  var table = after("{trio}{down}m{down}mabless\r\r\r")
+  table.play_until("Round 2 · Cleric's turn")
+  table.mark(["Wizard"])
+  table.select("Orc")
+  for _ in 0..2 {
+    table.press("-")
+    expect table.screen.contains("Shorten an effect on or from Orc")
+    expect table.hear("\r") == ["Cleric's Bless on Orc is shortened by a round."]
+  }
+
+  expect table.shows_left("for 7 more rounds")
+  table.select("Wizard")
+  expect table.shows_left("for 9 more rounds") and table.starred() == ["Wizard"]
+  table.play_until("Round 9 · Cleric's turn")
+  expect table.news() == ["Round 9", "Cleric's turn begins.", "Cleric's Bless on Orc ends."]
+  table.play_until("Cleric is up, to open round 11")
+  expect table.concentrating() == ["Cleric"]
+  expect table.hear(" ") == ["Round 11", "Cleric's turn begins.", "Cleric's Bless on Wizard ends."]
+  expect table.concentrating().is_empty()
+}
+
+test "an effect whose last round is taken off runs out, and one undo brings it back" {
+  var table = orc_blessed(2)
+  table.play_until("Round 2 · Wizard's turn")
+  table.select("Cleric")
+  expect table.hear("-\r")
+    == ["Cleric's Bless on Orc is shortened by a round.", "Cleric's Bless on Orc ends."]
+  expect table.effects().is_empty() and table.concentrating().is_empty()
+  table.press("u")
+  expect table.titles() == ["Cleric's Bless on Orc"] and table.concentrating() == ["Cleric"]
+  table.play_until("Round 3 · Cleric's turn")
+  expect table.news() == ["Round 3", "Cleric's turn begins.", "Cleric's Bless on Orc ends."]
+}
+
+test "a last round can't be taken off before the caster has begun a later turn" {
+  // It's the same turn, somebody else's, or the next round with the caster up or delaying.
+  since = each("", "  ", "     ", "     d ")
+  var table = orc_blessed(2)
+  table.press(since)
+  table.select("Orc")
+  expect table.hear("-\r") == ["Cleric's Bless on Orc is shortened by a round."]
+  expect table.hear("-\r").is_empty() and table.app.dialog is none
+  expect table.screen.contains("It can't run out before its caster's turn. End it with e.")
+  expect table.shows_left("until the start of Cleric's next turn")
+  expect table.concentrating() == ["Cleric"]
+  table.press("u")
+  expect table.shows_left("for 2 more rounds")
+}
+
 test "only an effect that was given a number of rounds can be adjusted" {
-  key = "+"
-  var table = after("nCleric 20\rWizard 18\rOrc 12\r\r {down}{down}aprone\r\r\rarof\r\r\r")
+  key = each("+", "-")
+  var table = after("{trio}{down}{down}aprone\r\r\rarof\r\r\r")
   expect table.hear(key).is_empty() and table.app.dialog is none
   expect table.screen.contains(nothing_to_adjust)
   table.press("abless\r\r\r")
@@ -1046,17 +1097,25 @@ test "an effect that's lengthened while its caster delays lasts for one more of 
 }
 
 test "lengthening is refused if the whole count wouldn't fit, even once some rounds have passed" {
-  (presses, left) = each((0, "9223372036854775807"), (6, "9223372036854775806"))
+  (presses, left) = each((0, 9223372036854775807), (6, 9223372036854775806))
   var table = orc_blessed(Int.max_value())
   table.press(" ".repeat(presses))
   table.select("Orc")
   expect table.hear("+\r").is_empty() and table.app.dialog is none
   expect table.screen.contains("This effect can't last any more rounds.")
   expect table.shows_left("for {left} more rounds")
+  table.press("-\r")
+  expect table.shows_left("for {left - 1} more rounds")
+  table.press("+\r")
+  expect table.shows_left("for {left} more rounds")
 }
 
-test "the key help has the keys that adjust an effect" {
-  expect after(five).screen.replace("\u{a0}", " ").contains("+ lengthen")
+test "the key help has the keys that adjust an effect, each beside its word at any width" {
+  var table = after(five)
+  table.session.resize((each(50..=100), 24))
+  table.press("")
+  help = table.screen.replace("\u{a0}", " ")
+  expect help.contains("+ lengthen") and help.contains("- shorten")
 }
 
 // Keys that reach every dialog, and text that's odd to type in one.
@@ -1075,6 +1134,7 @@ const any_keys = [
   "x",
   "e",
   "+",
+  "-",
   "abless\r\r1\r",
   "m",
   "c",
