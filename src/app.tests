@@ -1,5 +1,11 @@
 // Compares the tracker with the plain model, on random fights.
-import ./model { Model, Referee, Step, description, drawn_steps, spell_names, whole_fight }
+import ./model { Model, Referee, Spell, Step, description, drawn_steps, spell_names, whole_fight }
+
+fn App.effect_like(self, spell: Spell) -> Id<Effect> {
+  found =
+    @fight.effects.values.find_where(effect => description(@fight, effect) == spell.description())
+  @fight.effects.id_at(found else panic("the tracker has the model's effects"))
+}
 
 fn App.take_step(edit self, step: Step, name: Str, model: Model) {
   order = @fight.order
@@ -22,12 +28,9 @@ fn App.take_step(edit self, step: Step, name: Str, model: Model) {
     :trigger(place) => @trigger(order[place])
     :move(place, direction) => @move(order[place], direction)
     :remove(place) => @remove(order[place])
-    :dismiss(at) => {
-      found = @fight.effects.values.find_where(
-        effect => description(@fight, effect) == model.spells[at].description()
-      )
-      @dismiss(@fight.effects.id_at(found else panic("the tracker has the model's effects")))
-    }
+    :dismiss(at) => @dismiss(@effect_like(model.spells[at]))
+    :adjust(choice, adjustment) =>
+      @adjust(@effect_like(model.spells[model.to_adjust(choice)]), adjustment)
     :break_concentration(place) => @break_concentration(order[place])
     :mark(place) => @toggle_mark(order[place])
     :clear_marks => @clear_marks()
@@ -63,7 +66,7 @@ fn play(chosen: [Step]) {
     before = app.fight
     app.take_step(step, "N{number}", referee.model)
     referee.follow(step, "N{number}", app)
-    if step is not :remove(_) | :dismiss(_) | :undo {
+    if step is not :remove(_) | :dismiss(_) | :adjust(_, _) | :undo {
       expect_alike_to_stay_alike(
         before,
         app.fight,

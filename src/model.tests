@@ -2,7 +2,7 @@
 // turns. It keeps a diary of them, and reads it to see whether an effect is over.
 import random
 import ./app { App }
-import ./effect { Effect, Lasts }
+import ./effect { Adjustment, Effect, Lasts }
 import ./encounter { Direction, Encounter }
 import ./news { Announcement }
 
@@ -30,6 +30,7 @@ pub type Step =
   | move(Place, Direction)
   | remove(Place)
   | dismiss(Place)
+  | adjust(Place, Adjustment)
   | break_concentration(Place)
   | mark(Place)
   | clear_marks
@@ -82,6 +83,18 @@ fn Spell.is_time_up(self) -> Bool {
 
 fn Spell.is_over(self) -> Bool { @is_time_up() and @turns_of(:caster) > 0 }
 
+// The spell with a round more or fewer, or none if that's refused.
+pub fn Spell.adjusted(self, adjustment: Adjustment) -> Spell? {
+  :rounds(rounds) = @lasts else return none
+  if adjustment is :lengthen {
+    if rounds == 9223372036854775807 { return none }
+    return Spell { ..self, lasts: :rounds(rounds + 1) }
+  }
+
+  if rounds - @turns_of(:caster) == 1 and @turns_of(:caster) == 0 { return none }
+  Spell { ..self, lasts: :rounds(rounds - 1) }
+}
+
 // How the duration reads before any of it has passed.
 pub fn Spell.duration(self) -> Text {
   match @lasts {
@@ -129,6 +142,12 @@ pub fn Model.casting(self, cast: Cast) -> List<Spell> {
     lasts: cast.lasts,
     concentrates: cast.concentrates,
   })
+}
+
+// The position of the spell that a step adjusts, which is one that was given a number of rounds.
+pub fn Model.to_adjust(self, choice: Place) -> Int {
+  counted = List.filled_by(@spells.size, at => at).filter(at => @spells[at].lasts is :rounds(_))
+  counted[choice % counted.size]
 }
 
 fn Model.concentration(self, caster: Str) -> Text? {
@@ -281,6 +300,11 @@ fn Model.take_step(edit self, step: Step, name: Str) -> Bool {
       if @acting == leaver { @acting = none }
     }
     :dismiss(at) => _ = @spells.remove(at)
+    :adjust(choice, adjustment) => {
+      at = @to_adjust(choice)
+      @spells[at] = @spells[at].adjusted(adjustment) else return false
+      if @spells[at].is_time_up() { _ = @spells.remove(at) }
+    }
     :break_concentration(place) => {
       if @concentration(@seats[place].name) is none { return false }
       @lose_concentration(@seats[place].name)
@@ -304,16 +328,30 @@ pub fn Model.can_select(self, step: Step) -> Bool {
       place < @seats.size
     :break_concentration(place) => place < @seats.size
     :dismiss(at) => at < @spells.size
+    :adjust(_, _) => @spells.any(spell => spell.lasts is :rounds(_))
     else => true
   }
 }
 
-// Two effects that have the same description can stand in for each other.
-pub fn description(fight: Encounter, effect: Effect) -> (Text, Text, Bool) {
-  (news.title(fight, effect), news.time_left(fight, effect), effect.concentration is not none)
+// This is 0 for any other kind of duration.
+fn rounds_given(lasts: Lasts) -> Int {
+  if lasts is :rounds(rounds) { rounds } else { 0 }
 }
 
-pub fn Spell.description(self) -> (Text, Text, Bool) { (@title(), @time_left(), @concentrates) }
+// Two effects that have the same description can stand in for each other.
+pub fn description(fight: Encounter, effect: Effect) -> (Text, Text, Bool, Int) {
+  concentrates = effect.concentration is not none
+  (
+    news.title(fight, effect),
+    news.time_left(fight, effect),
+    concentrates,
+    rounds_given(effect.lasts),
+  )
+}
+
+pub fn Spell.description(self) -> (Text, Text, Bool, Int) {
+  (@title(), @time_left(), @concentrates, rounds_given(@lasts))
+}
 
 fn expect_same(fight: Encounter, model: Model) {
   seats = fight.order.map(id => {
@@ -364,6 +402,12 @@ fn opening_lines(before: Model, step: Step) -> List<Text> {
     return ["{loser} loses concentration on {before.concentration(loser) else return []}."]
   }
 
+  if step is :adjust(choice, adjustment) {
+    spell = before.spells[before.to_adjust(choice)].adjusted(adjustment) else return []
+    change = if adjustment is :lengthen { "lengthened" } else { "shortened" }
+    return ["{spell.title()} is {change} by a round."]
+  }
+
   :apply(cast) = step else return []
   casting = before.casting(cast)
   losses = before.losses(casting).map(((loser, name)) => "{loser} loses concentration on {name}.")
@@ -406,7 +450,7 @@ pub fn drawn_steps(seed: u64, count: Size) -> List<Step> {
     if rng.below(3) == 0 { caster = Place(rng.below(4)) }
     if rng.below(4) == 0 { name = SpellName(rng.below(spell_names.size)) }
     cast = Cast { name, caster, selected: place, lasts, concentrates: rng.below(2) == 0 }
-    steps.push(match rng.below(30) {
+    steps.push(match rng.below(34) {
       0..=5 => :advance(1 + rng.below(3))
       6..=10 => :apply(cast)
       11 | 12 => :delay
@@ -420,6 +464,7 @@ pub fn drawn_steps(seed: u64, count: Size) -> List<Step> {
       23..=26 => :mark(place)
       27 => :clear_marks
       28 => :break_concentration(if rng.below(2) == 0 { caster } else { place })
+      29..=32 => :adjust(place, if rng.below(3) == 0 { :lengthen } else { :shorten })
       else => :undo
     })
   }

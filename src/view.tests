@@ -1227,7 +1227,15 @@ fn Table.cast(
   @choose("", shared_duration(casting))
 }
 
-fn dismissal_row(spell: Spell) -> Text { "{spell.title()} {spell.time_left()}" }
+fn spell_row(spell: Spell) -> Text { "{spell.title()} {spell.time_left()}" }
+
+// Selects the spell's caster or its target, presses the key, and chooses the spell from the list.
+fn Table.choose_spell(edit self, key: Str, spell: Spell, model: Model, edit rng: random.Rng) {
+  through = if rng.below(2) == 0 { spell.caster } else { spell.target }
+  place = model.seats.find_where(seat => seat.name == through) else panic("both are present")
+  @press("{select(place)}{key}")
+  @choose(some_letters(spell.title(), edit rng), spell_row(spell))
+}
 
 fn Table.take_step(edit self, step: Step, name: Str, model: Model, edit rng: random.Rng) {
   match step {
@@ -1247,14 +1255,19 @@ fn Table.take_step(edit self, step: Step, name: Str, model: Model, edit rng: ran
       @press(select(cast.selected))
       @cast(model.casting(cast), model, model.acting else model.seats[cast.selected].name, edit rng)
     }
-    :dismiss(at) => {
-      spell = model.spells[at]
-      through = if rng.below(2) == 0 { spell.caster } else { spell.target }
-      place = model.seats.find_where(seat => seat.name == through) else panic("both are present")
-      @press("{select(place)}e")
-      @choose(some_letters(spell.title(), edit rng), dismissal_row(spell))
+    :dismiss(at) => @choose_spell("e", model.spells[at], model, edit rng)
+    :adjust(choice, adjustment) => {
+      key = if adjustment is :lengthen { "+" } else { "-" }
+      @choose_spell(key, model.spells[model.to_adjust(choice)], model, edit rng)
     }
   }
+}
+
+// The position of the spell whose effect was ended or altered, if any was.
+fn changed_spell(model: Model, before: Encounter, after: Encounter) -> Int? {
+  id = try before.effects.ids().first_where(id => after.effects.get(id) != before.effects.get(id))
+  changed = description(before, before.effects.at(id))
+  model.spells.find_where(spell => spell.description() == changed) else panic("the model has it")
 }
 
 fn play_by_keys(chosen: [Step], seed: u64) {
@@ -1267,14 +1280,23 @@ fn play_by_keys(chosen: [Step], seed: u64) {
     before = table.app.fight
     table.take_step(step, name, model, edit rng)
 
-    // Rows that read the same can differ in concentration, and the player may have taken either.
+    // Rows that read the same can differ in concentration, or in the duration that they were given,
+    // and the player may have taken either.
     if step is :dismiss(at) {
-      id = before.effects.ids().first_where(id => not table.app.fight.effects.has(id))
-        else panic("an effect has ended")
-      ended = description(before, before.effects.at(id))
-      twin = model.spells.find_where(spell => spell.description() == ended)
-        else panic("the model has it")
-      expect dismissal_row(model.spells[twin]) == dismissal_row(model.spells[at])
+      twin = changed_spell(model, before, table.app.fight) else panic("an effect has ended")
+      expect spell_row(model.spells[twin]) == spell_row(model.spells[at])
+      referee.model.spells.swap(at, twin)
+    } else if step is :adjust(choice, adjustment) {
+      at = model.to_adjust(choice)
+      row = spell_row(model.spells[at])
+      refused = model.spells.find_where(spell => {
+        spell_row(spell) == row and spell.lasts is :rounds(_) and spell.adjusted(adjustment) is none
+      })
+
+      twin = changed_spell(model, before, table.app.fight)
+        else refused
+        else panic("an effect has changed")
+      expect spell_row(model.spells[twin]) == row
       referee.model.spells.swap(at, twin)
     }
 
