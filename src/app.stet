@@ -283,6 +283,15 @@ pub fn App.ask_to_adjust(edit self, adjustment: Adjustment) {
 }
 
 pub fn App.adjust(edit self, id: Id<Effect>, adjustment: Adjustment) {
+  claim if encounter.may_adjust(old @fight, id, adjustment) {
+    encounter.moves_by_a_round(old @fight, @fight, id, adjustment)
+      and @history.size == old @history.size + 1
+  } else {
+    identical(@fight, old @fight) and identical(@log, old @log) and not @warning.is_empty()
+  }
+
+  claim encounter.changes_no_other_effect(old @fight, @fight, id)
+
   @close_dialog()
   @perform((edit fight) => {
     headline = "{news.title(fight, fight.effects.at(id))} is {adjustment.participle} by a round."

@@ -402,6 +402,17 @@ fn choose_dismissal(edit app: App, combatant: Id<Combatant>) {
 }
 
 fn choose_to_adjust(edit app: App, combatant: Id<Combatant>, adjustment: Adjustment) {
+  claim App.adjust.calls.size == Int(pick returned some(_))
+  claim before App.adjust(_, id, chosen) {
+    last pick(_, _, _, rows) returned some(row)
+      and (old app.fight).effects.get(id) is some(effect)
+      and (effect.caster == combatant or effect.target == combatant)
+      and effect.lasts is :rounds(_)
+      and news.title(old app.fight, effect) == rows[row].name
+      and news.time_left(old app.fight, effect) == rows[row].detail
+      and chosen == adjustment
+  }
+
   title = "{adjustment.verb} an effect on or from {app.fight.name_of(combatant)}"
   id = pick_active_effect(edit app, title, app.fight.adjustable_effects(combatant)) else return
   app.adjust(id, adjustment)

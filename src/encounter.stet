@@ -110,7 +110,8 @@ pub type Encounter {
   claim every method except [apply] { adds_no_effect(old self, self) }
 
   // These three are about effects running out. The methods that they leave out end effects at the
-  // game master's word, and their own claims say exactly which.
+  // game master's word, and their own claims say exactly which. Shortening an effect moves its
+  // moment, but the first two still hold.
   claim every method except [remove, dismiss, apply, break_concentration] {
     ends_as_casters_turn_begins(old self, self)
   }
@@ -299,11 +300,24 @@ pub fn Encounter.effects_on_others(self, caster: Id<Combatant>) -> List<Id<Effec
 }
 
 pub fn Encounter.effects_on_or_from(self, combatant: Id<Combatant>) -> List<Id<Effect>> {
+  claim every id: Id<Effect> {
+    result.has(id)
+      == (@effects.get(id) is some(effect)
+        and (effect.caster == combatant or effect.target == combatant))
+  }
+
   @effects_on(combatant) + @effects_on_others(combatant)
 }
 
 // The effects on or from a combatant that were given a number of rounds.
 pub fn Encounter.adjustable_effects(self, combatant: Id<Combatant>) -> List<Id<Effect>> {
+  claim every id: Id<Effect> {
+    result.has(id)
+      == (@effects.get(id) is some(effect)
+        and (effect.caster == combatant or effect.target == combatant)
+        and effect.lasts is :rounds(_))
+  }
+
   @effects_on_or_from(combatant).filter(id => @effects.at(id).lasts is :rounds(_))
 }
 
@@ -707,6 +721,15 @@ pub fn Encounter.dismiss(edit self, dismissed: Id<Effect>) {
 // Changes an effect's whole count of rounds, which still runs from when it was applied.
 pub fn Encounter.adjust(edit self, adjusted: Id<Effect>, adjustment: Adjustment) {
   require @effects.get(adjusted) is some(effect) and effect.lasts is :rounds(_)
+  claim identical(self, Encounter { ..old self, effects: @effects })
+  claim succeeds == may_adjust(old self, adjusted, adjustment)
+  claim if succeeds {
+    moves_by_a_round(old self, self, adjusted, adjustment)
+  } else {
+    identical(self, old self)
+  }
+
+  claim changes_no_other_effect(old self, self, adjusted)
 
   :rounds(rounds) = @effects.at(adjusted).lasts else panic("it was given a number of rounds")
   count = rounds.checked_add(adjustment.rounds) else fail Refusal.too_many_rounds
@@ -715,6 +738,46 @@ pub fn Encounter.adjust(edit self, adjusted: Id<Effect>, adjustment: Adjustment)
   // out.
   @effects.at(adjusted).lasts = :rounds(Rounds.of(count) else fail Refusal.too_soon_to_end)
   drop_expired(edit @effects, @combatants)
+}
+
+// Only two changes are refused: one to a count beyond 64 bits, and one that would have an effect
+// run out before its caster has begun a later turn.
+pub spec fn may_adjust(fight: Encounter, id: Id<Effect>, adjustment: Adjustment) -> Bool {
+  effect = fight.effects.get(id) else return false
+  caster = fight.combatants.get(effect.caster) else return false
+  :rounds(rounds) = effect.lasts else return false
+  match adjustment {
+    :lengthen => rounds < 9_223_372_036_854_775_807
+    :shorten => rounds > 1 or caster.turns_begun > effect.caster_turns
+  }
+}
+
+// The effect has one round more or fewer and is otherwise the same, or has lost its last and ended.
+pub spec fn moves_by_a_round(
+  before: Encounter,
+  after: Encounter,
+  id: Id<Effect>,
+  adjustment: Adjustment,
+) -> Bool {
+  was = before.effects.get(id) else return false
+  caster = before.combatants.get(was.caster) else return false
+  :rounds(rounds) = was.lasts else return false
+  rounds_left = rounds - (caster.turns_begun - was.caster_turns)
+  if adjustment is :shorten and rounds_left == 1 { return not after.effects.has(id) }
+  after.effects.get(id) is some(now)
+    and now == Effect { ..was, lasts: now.lasts }
+    and now.lasts is :rounds(count)
+    and count == if adjustment is :lengthen { rounds + 1 } else { rounds - 1 }
+}
+
+pub spec fn changes_no_other_effect(
+  before: Encounter,
+  after: Encounter,
+  chosen: Id<Effect>,
+) -> Bool {
+  every id: Id<Effect> {
+    if id != chosen { after.effects.get(id) == before.effects.get(id) }
+  }
 }
 
 // If it was this combatant's turn, the fight is now between turns.
