@@ -72,7 +72,13 @@ fn main() {
   wait_for(terminal, edit screen, "{everyone.with_commas()} would end.")
   terminal.add("\r".bytes)
   wait_for(terminal, edit screen, "{(1 + 2 * everyone).with_commas()} new announcements.")
-  terminal.add("uqy".bytes)
+
+  // The last orc cast that, so its lists have an effect for everyone.
+  terminal.add("+\r".bytes)
+  wait_for(terminal, edit screen, "Sleep on Orc {roster_lines} is lengthened by a round.")
+  terminal.add("-goblin {combatants}\r".bytes)
+  wait_for(terminal, edit screen, "Sleep on Goblin {combatants} is shortened by a round.")
+  terminal.add("uuuqy".bytes)
 
   // Read to the end, since it can't end while the terminal's buffer is full.
   while tasks.limit_waits(10s, () => terminal.next()) is not none {}
