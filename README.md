@@ -52,8 +52,8 @@ taken off runs out. No effect may run out before its caster has begun a later tu
 ## What's proved
 These hold for every change that can be made to an encounter (src/encounter.stet):
 - An effect that lasts until the start or the end of its caster's next turn ends exactly then. One
-  of N rounds ends as its caster begins the Nth turn after it was applied, and one that lasts until
-  it's ended by hand never runs out.
+  of N rounds ends as its caster begins the Nth turn after it was applied, or as its last round is
+  taken off. One that lasts until it's ended by hand never runs out.
 - An effect that's timed by its target's next turn ends exactly at that turn's start or end, or if
   its caster hasn't begun a turn by then, as the caster does.
 - No effect ends before its caster has begun a later turn. The only exceptions to these three rules
@@ -63,6 +63,9 @@ These hold for every change that can be made to an encounter (src/encounter.stet
 - Losing concentration ends every effect of that casting, and no other. A casting ends its caster's
   concentration if it has concentration on, and a target's if it incapacitates, but never itself or
   the one that it joins. Which effects incapacitate is only tested.
+- Lengthening or shortening changes the chosen effect's N by exactly one, or ends it if its last
+  round is taken off, and changes nothing else. It's refused just if N wouldn't fit in 64 bits, or
+  the effect would run out before its caster has begun a later turn.
 - A combatant concentrates on one casting at most, counting any that joined it.
 - A casting gives each of its targets one new effect, and gives nobody else any.
 - Every active effect has one caster and one target, and both are in the encounter.
@@ -82,6 +85,8 @@ swaps in a whole new state instead is only tested.
 - Every change can be undone, and undo puts the fight back exactly as it was.
 - A casting is one change, with whatever it ends. Its line, and those that say who loses
   concentration, are only tested.
+- Lengthening or shortening is one change, with any ending that it brings. If it's refused, it sets
+  a warning and announces nothing. The wording of its line and its warnings is only tested.
 - A mark stays until it's switched off or cleared, a casting is applied or its combatant leaves.
   Nothing but marking makes one, so undo brings none back. That it's drawn is only tested.
 - After a turn begins, ends or is delayed, whoever is acting or up is selected, unless that came of
@@ -92,6 +97,8 @@ And in the lists that open over the screen (src/dialogs.stet):
 - Choosing a row acts on the effect, the caster or the duration that the row names, and keeps what
   was chosen before it. Which rows are offered, their wording, that the highlight is drawn on the
   row that Enter chooses, and that no two combatants have one name are only tested.
+- The lists at `+` and `-` adjust only an effect on or from their combatant that was given a number
+  of rounds. Which key opens which, and that none opens with nothing to offer, are only tested.
 - A casting's targets are whoever is marked, or else the selected combatant.
 - The duration question has a sentence for each concentration that Enter ends, and for no other.
   That those are drawn, which spells start with concentration on, and Tab are only tested.
@@ -111,8 +118,9 @@ combatants and effects that are present is checked at run time.
 Random fights, short and long, are compared with a plain model (src/model.tests). They're played
 directly, and also by keys alone, by a player who finds each row by reading the screen. That tests
 what each key does to the fight, the time that an effect is said to have left, and the announcements
-of castings, lost concentration, held effects, lost readied actions and new rounds. It also tests
-that two of a caster's effects that are said to have the same time left run out together.
+of castings, added or removed rounds, lost concentration, held effects, lost readied actions and new
+rounds. It also tests that two of a caster's effects that are said to have the same time left run
+out together, unless one is lengthened or shortened.
 
 A list's highlighted row is tested to show in full on screens from 60 columns by 10 rows, with names
 of up to 20 characters, and so is what a casting would end, if need be by Page Down. From 50 by 7,
