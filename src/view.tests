@@ -2,7 +2,7 @@
 import random
 import unicode
 import ./model {
-  Model, Referee, Spell, Step, description, drawn_steps, shared_duration, whole_fight,
+  Cast, Model, Referee, Spell, Step, description, drawn_steps, shared_duration, whole_fight,
 }
 
 const escape = "\x1b"
@@ -1270,6 +1270,16 @@ fn changed_spell(model: Model, before: Encounter, after: Encounter) -> Int? {
   model.spells.find_where(spell => spell.description() == changed) else panic("the model has it")
 }
 
+// The rows of the log's panel, joined so that a line that wraps reads as one.
+fn Table.shown_log(self) -> Text {
+  rows = @screen.lines()
+  top = rows.find_last_where(row => row.starts_with("╭")) else panic("the log has a border")
+  rows[top + 1..]
+    .filter(row => row.starts_with("│"))
+    .map(row => "{unicode.trim_where(row, c => c is ' ' | '│' | '┃')}")
+    .join(" ")
+}
+
 fn play_by_keys(chosen: [Step], seed: u64) {
   var table = Table.new(), referee = Referee {}, rng = random.new(seed)
   table.session.resize((100, 40))
@@ -1304,7 +1314,8 @@ fn play_by_keys(chosen: [Step], seed: u64) {
     expect table.app.dialog is none
 
     // The log can take half of the screen's rows.
-    expect table.news().last_items(20).all(line => table.screen.contains(line))
+    shown = table.shown_log()
+    expect table.news().last_items(20).all(line => shown.contains(line))
   }
 }
 
@@ -1314,6 +1325,11 @@ test "a fight that's played through the keys and pickers agrees with the model" 
 ) {
   set_time_limit(120s)
   play_by_keys(chosen, seed)
+}
+
+test "a casting whose line is too long for a row is shown in full" {
+  cast = Cast { name: 3, caster: 1, selected: 0, lasts: :until_start(:target), concentrates: false }
+  play_by_keys([:mark(0), :mark(1), :mark(2), :apply(cast)], 0)
 }
 
 test "a long fight that's played by keys agrees with the model" {
