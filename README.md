@@ -50,69 +50,77 @@ taken off runs out. No effect may run out before its caster has begun a later tu
 6. Press Up and `s`. The wizard steps in, and "Wizard's Ray of Frost on Orc ends."
 
 ## What's proved
-These hold for every change that can be made to an encounter (src/encounter.stet):
-- An effect that lasts until the start or the end of its caster's next turn ends exactly then. One
-  of N rounds ends as its caster begins the Nth turn after it was applied, or as its last round is
-  taken off. One that lasts until it's ended by hand never runs out.
-- An effect that's timed by its target's next turn ends exactly at that turn's start or end, or if
-  its caster hasn't begun a turn by then, as the caster does.
-- No effect ends before its caster has begun a later turn. The only exceptions to these three rules
-  are the next three.
-- Removing a combatant ends every effect that it cast or bore, and no other.
+The rules below are proved, with these limits:
+- That each key calls for the right action, on the selected combatant, and does nothing else, is
+  only tested. So are the wording and the drawing of everything on the screen, including the time
+  that an effect is said to have left.
+- A panic isn't ruled out. It cancels the key that caused it. That the screen only names combatants
+  and effects that are present is checked at run time.
+
+**When effects run out** (src/encounter.stet)
+- An effect that lasts until the start or the end of its caster's next turn runs out exactly then.
+- An effect of N rounds runs out as its caster begins the Nth turn after it was applied, or when `-`
+  takes off its last round.
+- An effect that's timed by its target's next turn runs out exactly at that turn's start or end. But
+  if its caster hasn't begun a new turn by then, it's held until the caster does.
+- An effect that lasts until it's ended by hand never runs out.
+- No effect runs out until its caster has begun a new turn since applying it.
+- Lengthening or shortening changes the chosen effect by exactly one round, and changes nothing
+  else. It's refused only if the count wouldn't fit in 64 bits, or it would break the rule above.
+
+**What else ends an effect.** Apart from undoing its casting, only these do, and they act at once.
+- Removing a combatant ends every effect on it or from it, and no other.
 - Ending an effect by hand ends just that one.
-- Losing concentration ends every effect of that casting, and no other. A casting ends its caster's
-  concentration if it has concentration on, and a target's if it incapacitates, but never itself or
-  the one that it joins. Which effects incapacitate is only tested.
-- Lengthening or shortening changes the chosen effect's N by exactly one, or ends it if its last
-  round is taken off, and changes nothing else. It's refused just if N wouldn't fit in 64 bits, or
-  the effect would run out before its caster has begun a later turn.
-- A combatant concentrates on one casting at most, counting any that joined it.
-- A casting gives each of its targets one new effect, and gives nobody else any.
+- Losing concentration ends every effect of that casting, and no other.
+
+**Castings**
+- A casting's targets are whoever is marked, or else the selected combatant. Each gets one new
+  effect, and nobody else gets any.
 - Every active effect has one caster and one target, and both are in the encounter.
-- The order lists everyone once, by initiative. A newcomer, a move and stepping in each put the
-  combatant where NOTES.md says, and leave the others in order. Which initiative a combatant has
-  after a move is only tested.
-- Nobody gets two turns in a round, and no new round starts while someone is still owed a turn,
-  unless they chose to delay. A newcomer is owed one unless everyone above it has finished or
-  delayed, and whoever is just below it has gone too.
+- A combatant concentrates on one casting at most. The same spell, cast again with concentration on
+  before the caster's next turn, joins that casting and counts as part of it.
+- A casting with concentration on ends its caster's earlier concentration, and one that
+  incapacitates ends its targets'. It never ends itself, or a casting that it joins. Which effects
+  incapacitate, which start with concentration on, and Tab's switching of that are only tested.
+
+**Turns and the order**
+- The order lists everyone once, by initiative. Joining, moving and stepping in each put the
+  combatant where NOTES.md says, and leave the others in order. What happens to a combatant's
+  initiative number after it joins is only tested.
+- Nobody gets two turns in a round, and nobody misses one unless they chose to delay.
+- A newcomer gets a turn in the current round, unless the round has passed its place. That's when
+  everyone above it has finished or delayed, and whoever is just below it has gone too.
 - A readied action lasts until it's taken, or its owner's next turn begins.
 
-These hold for every action that the screen can take on the fight (src/app.stet). That it never
-swaps in a whole new state instead is only tested.
-- Each effect that ends gets exactly one line in the announcements, no other effect is said to end,
-  and no line is erased. Undoing the change that applied an effect isn't counted as an ending. The
-  words that name the effect, and that the line is drawn, are only tested.
-- Every change can be undone, and undo puts the fight back exactly as it was.
-- A casting is one change, with whatever it ends. Its line, and those that say who loses
-  concentration, are only tested.
-- Lengthening or shortening is one change, with any ending that it brings. If it's refused, it sets
-  a warning and announces nothing. The wording of its line and its warnings is only tested.
+**Announcements, undo, marks and the selection** (src/app.stet). These are proved of every action.
+That the screen never bypasses the actions, by replacing all of its state, is only tested.
+- Each effect that ends is announced exactly once, no other is said to end, and no announcement is
+  erased. Undoing a casting doesn't count as ending its effects. The other announcements, such as
+  those of castings, adjustments and lost concentration, are only tested.
+- Every change to the fight can be undone, and undo puts the fight back exactly as it was. One undo
+  takes back a whole casting, lengthening or shortening, with whatever it ended.
+- If lengthening or shortening is refused, there's a warning and no announcement.
 - A mark stays until it's switched off or cleared, a casting is applied or its combatant leaves.
-  Nothing but marking makes one, so undo brings none back. That it's drawn is only tested.
+  Undo brings no mark back.
 - After a turn begins, ends or is delayed, whoever is acting or up is selected, unless that came of
-  an undo or a removal. An action that's refused leaves the selection alone. That the order scrolls
-  to show the selection is only tested.
+  an undo or a removal. An action that's refused leaves the selection alone.
 
-And in the lists that open over the screen (src/dialogs.stet):
+**Lists and typing** (src/dialogs.stet). Which rows a list offers is only tested, except as said here.
 - Choosing a row acts on the effect, the caster or the duration that the row names, and keeps what
-  was chosen before it. Which rows are offered, their wording, that the highlight is drawn on the
-  row that Enter chooses, and that no two combatants have one name are only tested.
+  was chosen before it. If two rows read the same, the proof doesn't say which is acted on. That no
+  two combatants have the same name is only tested.
 - The lists at `+` and `-` adjust only an effect on or from their combatant that was given a number
-  of rounds. Which key opens which, and that none opens with nothing to offer, are only tested.
-- A casting's targets are whoever is marked, or else the selected combatant.
-- The duration question has a sentence for each concentration that Enter ends, and for no other.
-  That those are drawn, which spells start with concentration on, and Tab are only tested.
+  of rounds.
+- The duration question names each concentration that Enter would end, and no other.
 - A combatant whose whole name is typed as the caster is offered first.
-- Once a digit is typed, no number of rounds is offered or applied but the one that was typed.
-  What's read as a count offers just that many rounds, or nothing if it's out of range. That each
-  way of writing a count is read as one is only tested.
-- A duration that begins with a number lasts exactly that many rounds, or isn't applied. Telling
-  which text begins with a number is only tested.
-- A pasted roster adds as many combatants as it has lines, or nobody if any line can't be read.
-  Splitting a paste into lines, and the name and initiative that each gives, are only tested.
-
-The proofs don't rule out a panic, which cancels the key that caused it. That the screen only names
-combatants and effects that are present is checked at run time.
+- If a duration is typed with a digit in it, no number of rounds is offered or applied but the one
+  that was typed.
+- Text that's read as a count offers just that many rounds, or nothing if it's out of range. Any
+  duration that begins with a number in digits lasts exactly that many rounds, or isn't applied.
+  Recognizing such text is only tested. A number in words isn't a count: `ten` is searched for like
+  any other letters, and can find a different duration.
+- A pasted roster adds one combatant for each line that isn't blank, or nobody if any line can't be
+  read. Splitting the paste into lines, and reading each name and initiative, are only tested.
 
 ## What's only tested
 Random fights, short and long, are compared with a plain model (src/model.tests). They're played
