@@ -38,3 +38,45 @@ Unless it says otherwise, each starts with `Cleric 20`, `Wizard 18`, `Orc 12` an
    initiative 7. `Goblin 2`, with its initiative left out, adds "Goblin" at 2.
 6. **Removing a caster ends conditions that need no upkeep.** Have Cleric put Prone on Orc, and
    remove Cleric. Prone ends, and that's announced.
+
+## 2027-01-07, of 6aa2f42
+**No bug found.** This one looked where the review above didn't, again on the built program.
+
+- The mouse, which is on although README.md doesn't mention it: clicks and the wheel in each panel
+  and in the questions of a casting. Tab, Shift-Tab, and where Up and Down go after a question, a
+  removal or an undo.
+- 30 runs of 1,200 random keys, clicks, drags, pastes and resizes. None crashed or reported a panic.
+- Ctrl-Z in the middle of a casting, a resize and `fg`. Ctrl-C, no terminal, and a pipe into itself.
+- About 90 searches among effects, durations and active effects. The catalog's durations were read
+  against fifth-edition D&D, from memory.
+- A roster that stalls for 3 s before its bad line, and ones with a header, a byte order mark,
+  commas or fractions. A paste of 100 KB as an effect's name (0.6 s to apply and end it).
+- Paging through 12 lost concentrations and their 25 announcements at 80 by 12, and resizing while
+  the log is scrolled back.
+- 400 rounds with a dozen combatants and a spell every turn. A whole turn took 4 ms at first and
+  12 ms at the end, in 61 MB.
+
+### For the owner to decide
+None of these breaks SPEC.md or NOTES.md, but each could hurt a user. Unless it says otherwise, each
+starts with `Cleric 20`, `Wizard 18`, `Orc 12` and Cleric's turn begun.
+
+1. **A whole name at `e`, `+` or `-` can find somebody else first.** Start with `Cleric 20`,
+   `Goblin 15` and `Goblin 14`. Have Cleric put Sanctuary on Goblin and Bless on Goblin 2. On Cleric,
+   press `e`, type `Goblin` and press Enter. "Cleric's Bless on Goblin 2 ends.", and Sanctuary stays.
+   NOTES.md puts a whole name first "in every list", but these rows are effects and not combatants,
+   and the highlight shows what Enter will do. Should that rule cover them?
+2. **One key can lose the fight for good.** Ctrl-C quits without asking, even in the middle of a
+   question, and nothing is saved. It's also the key that many people use to copy. There's no redo
+   either: holding `u` takes the fight back to an empty encounter, and `q` then doesn't ask.
+3. **An effect's whole name can apply a different effect.** On Orc, press `a`, type `Aid`, and press
+   Enter three times. That applies Restrained. `Dead` applies Deafened, and `Hide` applies Hideous
+   Laughter. The name as typed is offered, but last, as NOTES.md says.
+4. **A casting just after a turn has ended goes on the next combatant, from itself.** End Cleric's
+   turn, press `a`, type `hold person`, and press Enter three times: "Wizard puts Hold Person on
+   Wizard". Between turns the suggested caster is the selected combatant, which is also the target.
+5. **"This turn" finds the next turn.** Choose Slow for Orc, type `end of this turn` as its duration,
+   and press Enter. The only row is "until the end of Cleric's next turn", a round later. SPEC.md
+   rules out what was typed, but nothing says so. `hour` gives "until the end of Orc's next turn".
+6. **A roster can run as commands, if the terminal doesn't mark pastes.** At `n`, send `Imp 3`, a
+   blank line and `Axe Beak 18` as plain keys. The blank line closes the question, and the `x`
+   removes Cleric. That's announced. A terminal that marks pastes, as most do, isn't affected.
