@@ -24,6 +24,15 @@ test "Ctrl-C isn't a success" {
   expect main() == 130
 }
 
+test "in a fight, Ctrl-C asks, and then y is a success but another Ctrl-C isn't" {
+  run_as_written()
+  (answer, status) = each(("y", 0), ("\x03", 130))
+  Stdin.after(1s, "nCleric 20\rWizard 18\rOrc 12\r\r \x03")
+  Stdin.after(2s, answer)
+  expect main() == status and Terminal.mode is :normal
+  expect Stdout.out.contains("Quit?")
+}
+
 test "the terminal is put back after SIGTERM" {
   run_as_written()  // If the signal were lost, the program would rightly keep running.
   Signals.after(1s, :term)

@@ -631,6 +631,19 @@ test "q asks before it throws an encounter away" {
   expect not after("{party}q{each("", "n", escape)}").session.has_quit()
 }
 
+const ctrl_c = "\x03"
+
+test "Ctrl-C cancels the open question, and asks before it throws an encounter away" {
+  var table = after(trio)
+  table.mark(["Orc"])
+  log = table.log()
+  table.press("able{ctrl_c}")
+  expect not table.session.has_quit() and table.screen.contains("Quit?")
+  table.press(escape)
+  expect table.app.dialog is none and not table.screen.contains("Quit?")
+  expect table.starred() == ["Orc"] and table.log() == log
+}
+
 // Wizard bears this many effects, named Mark 01 and so on, and is up to begin a turn.
 fn marked(count: Int) -> Table {
   var table = after(party)
