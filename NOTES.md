@@ -26,6 +26,7 @@
     ended.
 13. Lengthening or shortening changes only the chosen effect, and never by more than one round. One
     undo takes that back, with any ending that it brought.
+14. While there are combatants, no key quits unless "Quit?" is showing.
 
 ## Other rules
 - An effect that's timed by its target's turn is held until its caster has begun a later turn. If

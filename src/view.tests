@@ -1176,6 +1176,54 @@ test "no keys break the screen, at any size" (choices: List<u8>, columns: u8, ro
   }
 }
 
+const named_keys: List<tui.Key> = [
+  :enter,
+  :tab,
+  :backspace,
+  :escape,
+  :up,
+  :down,
+  :left,
+  :right,
+  :home,
+  :end,
+  :page_up,
+  :page_down,
+  :insert,
+  :delete,
+]
+
+// This includes the keys that the view doesn't listen for, since term_ui may act on those itself.
+test "in a fight, no key with any modifiers quits from the main screen or another question" {
+  set_time_limit(120s)
+  opening = each("", "\t", "n", "nOrc\r", "a", "a\r", "a\r\r", "e", "+", "-", "q{escape}")
+  start = after("nOrc 12\r\rabless\r\r\r{opening}")
+  keys = named_keys
+    + List.filled_by(12, at => tui.Key.function(at + 1))
+    + List.filled_by(95, at => tui.Key.char(Char(u8(' ' + at))))
+  for key in keys {
+    for mods in tui.Mods.all {
+      var table = copy start
+      table.session.send_event(:key(key, mods))
+      table.press("")
+      expect not table.session.has_quit()
+    }
+  }
+}
+
+test "whatever came before, a fight is only quit while Quit? is showing" (seed: u64) {
+  var rng = random.new(seed), table = after(party)
+  table.session.resize((50 + rng.below(50), 7 + rng.below(20)))
+  for _ in 0..40 {
+    may_quit = table.app.fight.order.is_empty() or table.screen.contains("Quit?")
+    table.press(one_of(if rng.below(4) == 0 { [ctrl_c, "q", "y"][..] } else { any_keys }, edit rng))
+    if table.session.has_quit() {
+      expect may_quit
+      return
+    }
+  }
+}
+
 // The rest of this file plays random fights by keys alone, as a game master who knows what they
 // want and reads the screen to find it. The model is told only what was wanted.
 
