@@ -105,4 +105,6 @@
 - When the selection moves on with the turn, Up and Down go back from the side panel to the order.
 - Undo adds a line to the announcements, and erases none. Taking back an effect that way isn't an
   ending, and one that undo brings back is announced again when it next ends.
-- `q` asks first if there are any combatants. Ctrl-C doesn't ask.
+- `q` and Ctrl-C ask "Quit?" if there are any combatants, and otherwise quit at once. Ctrl-C first
+  cancels any other question, as Esc does, and at "Quit?" it quits. Quitting by Ctrl-C exits with
+  status 130, and by `q` or `y` with 0.

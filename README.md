@@ -24,7 +24,7 @@ the right moment even when its caster delays or moves in the order. The encounte
 | `u` | Undoes the last change, as far back as you like. |
 | `[`, `]` | Scroll the announcements. |
 | Tab | Switches Up and Down between the order and the side panel. In the duration question, it switches concentration on or off. |
-| `q` | Quits. |
+| `q`, Ctrl-C | Quit. If there are combatants they ask first, and `y` or Ctrl-C confirms. |
 
 Space, `d` and `s` select whoever is then acting or up, and the order scrolls to show them.
 
@@ -133,6 +133,10 @@ out together, unless one is lengthened or shortened.
 A list's highlighted row is tested to show in full on screens from 60 columns by 10 rows, with names
 of up to 20 characters, and so is what a casting would end, if need be by Page Down. From 50 by 7,
 every ending is tested to be readable in the log, and whoever is acting or up to be in view after
-each turn. Random rosters are pasted, and compared with entering the same lines. The rest of the
-search's ranking, the rest of the layout, scrolling and quitting have example tests, and the screen
-also gets random keys at random sizes.
+each turn. Random rosters are pasted, and compared with entering the same lines.
+
+That no key quits a fight unless "Quit?" is showing is tested with each key of an English keyboard,
+with any modifiers and in every question, and with random runs of keys.
+
+The rest of the search's ranking, the rest of the layout and scrolling have example tests, and the
+screen also gets random keys at random sizes.

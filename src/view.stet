@@ -54,6 +54,14 @@ fn handle_keys(edit app: App) {
     if app.fight.order.is_empty() { ui.quit() } else { app.open(:quitting) }
   }
 
+  // This works in any question, and takes its place. A Ctrl-C that's passed on ends the program.
+  ui.intercept_keys(event => {
+    if event is not :key(:char('c'), :ctrl) { return false }
+    if app.fight.order.is_empty() or app.dialog is some(:quitting) { return false }
+    app.open(:quitting)
+    true
+  })
+
   selected = app.selected_combatant() else return
   if ui.is_pressed(:char('m')) { app.toggle_mark(selected) }
   if ui.is_pressed(:char('a')) { app.open(:choosing_effect(selected)) }

@@ -644,6 +644,18 @@ test "Ctrl-C cancels the open question, and asks before it throws an encounter a
   expect table.starred() == ["Orc"] and table.log() == log
 }
 
+test "Ctrl-C and Esc leave the screen as Esc alone does, in any question" {
+  opening =
+    "{trio}abless\r\r\rm{each("nOgre 4", "nOgre\r", "able", "a\rwi", "a\r\r\t2", "e", "+", "-")}"
+  expect after("{opening}{ctrl_c}").screen == after("{opening}{escape}q").screen
+  expect after("{opening}{ctrl_c}{escape}{down}").screen == after("{opening}{escape}{down}").screen
+}
+
+test "Ctrl-C quits at Quit?, and at once if there are no combatants" {
+  expect after("{each("", "nOrc", "nOrc 1\r\rx", "{trio}q", "{trio}{ctrl_c}")}{ctrl_c}").session
+    .has_quit()
+}
+
 // Wizard bears this many effects, named Mark 01 and so on, and is up to begin a turn.
 fn marked(count: Int) -> Table {
   var table = after(party)
