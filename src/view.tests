@@ -1143,6 +1143,35 @@ test "the key help has the keys that adjust an effect, each beside its word at a
   expect help.contains("+ lengthen") and help.contains("- shorten")
 }
 
+// Cleric's first turn has begun, and the second goblin is Goblin 2.
+const goblins = "nCleric 20\rGoblin 15\rGoblin 14\r\r "
+
+// The titles of the effects that the open picker lists, without their time left.
+fn Table.offered_titles(self) -> List<Text> { @offers().map(row => "{row.cut_text("  ").0}") }
+
+test "a target's whole name goes first at e, + and -" {
+  key = each("e", "+", "-")
+  opening = "{goblins}{down}asanctuary\r\r\r{down}abless\r\r\r{home}"
+  expect after("{opening}{key}goblin").offered_titles()
+    == ["Cleric's Sanctuary on Goblin", "Cleric's Bless on Goblin 2"]
+  expect after("{opening}{key}goblin 2").offered_titles() == ["Cleric's Bless on Goblin 2"]
+  table = after("{opening}eGoblin\r")
+  expect table.titles() == ["Cleric's Bless on Goblin 2"] and table.concentrating() == ["Cleric"]
+}
+
+test "a caster's whole name goes first at e" {
+  table = after("{goblins}afrightened\rGoblin\r\raprone\rGoblin 2\r\reGoblin")
+  expect table.row().starts_with("Goblin's Frightened on Cleric ")
+}
+
+test "an effect's whole name goes first at e" {
+  var table = after("nCleric 20\rArchmage Ilsabet 18\r\r {down}ashield of faith\r\r\r")
+  table.press("ashield\rarch\r\reshield")
+  expect table.row().starts_with("Archmage Ilsabet's Shield on Archmage Ilsabet ")
+  table.press(down)
+  expect table.row().starts_with("Cleric's Shield of Faith on Archmage Ilsabet ")
+}
+
 // Keys that reach every dialog, and text that's odd to type in one.
 const any_keys = [
   " ",
