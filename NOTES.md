@@ -27,6 +27,8 @@
 13. Lengthening or shortening changes only the chosen effect, and never by more than one round. One
     undo takes that back, with any ending that it brought.
 14. While there are combatants, no key quits unless "Quit?" is showing.
+15. A name that's typed in full at `e`, `+` or `-` highlights a row with that effect, caster or
+    target, if there is one. Only a row that's itself typed in full goes before it.
 
 ## Other rules
 - An effect that's timed by its target's turn is held until its caster has begun a later turn. If

@@ -6,7 +6,7 @@ import extra/tui { Run, Style }
 import ./app { App, parse_combatant, with_plain_spaces }
 import ./catalog
 import ./effect { Adjustment, Casting, Effect, Lasts, Rounds }
-import ./encounter { Combatant }
+import ./encounter { Combatant, Encounter }
 import ./news
 
 // A row of a picker.
@@ -420,6 +420,17 @@ fn choose_to_adjust(edit app: App, combatant: Id<Combatant>, adjustment: Adjustm
 
 // Lists these effects, each with its time left. Returns the highlighted one at Enter.
 fn pick_active_effect(edit app: App, title: Str, ids: [Id<Effect>]) -> Id<Effect>? {
+  // A whole name puts a row with that name first, unless a row was itself typed in full.
+  claim before pick(_, _, _, rows) {
+    if ids.any(id => has_name(old app.fight, id, old app.typed)) {
+      rows.first() is some(row)
+        and (catalog.is_same_name(row.name, old app.typed) or any id in ids {
+          has_name(old app.fight, id, old app.typed)
+            and row.name == news.title(old app.fight, (old app.fight).effects.at(id))
+        })
+    }
+  }
+
   titles = ids.map(id => news.title(app.fight, app.fight.effects.at(id)))
   found = catalog.matches(app.typed, titles)
   choices = found.map(at => Choice {
@@ -429,4 +440,14 @@ fn pick_active_effect(edit app: App, title: Str, ids: [Id<Effect>]) -> Id<Effect
 
   at = try pick(edit app, title, "a few letters of an effect", choices)
   ids[found[at]]
+}
+
+// Whether this is the whole name of the effect, of its caster or of its target.
+spec fn has_name(fight: Encounter, id: Id<Effect>, name: Str) -> Bool {
+  fight.effects.get(id) is some(effect)
+    and (catalog.is_same_name(effect.name, name)
+      or fight.combatants.get(effect.caster) is some(caster)
+        and catalog.is_same_name(caster.name, name)
+      or fight.combatants.get(effect.target) is some(target)
+        and catalog.is_same_name(target.name, name))
 }

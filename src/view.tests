@@ -1,6 +1,7 @@
 // These tests type into the view, with no terminal.
 import random
 import unicode
+import ./catalog
 import ./model {
   Cast, Model, Referee, Spell, Step, description, drawn_steps, shared_duration, whole_fight,
 }
@@ -1170,6 +1171,48 @@ test "an effect's whole name goes first at e" {
   expect table.row().starts_with("Archmage Ilsabet's Shield on Archmage Ilsabet ")
   table.press(down)
   expect table.row().starts_with("Cleric's Shield of Faith on Archmage Ilsabet ")
+}
+
+// Names that are inside one another, that both a combatant and an effect have, or whose capitals
+// are other letters.
+const alike_combatants = ["Goblin", "Goblin 2", "Hobgoblin", "Shield", "Strauß", "Straußen"]
+const alike_effects = ["Shield", "Shield of Faith", "Goblin Pox", "Fear", "Faerie Fire", "Strauß"]
+
+test "the rows with a whole name go first, and each group stays as the search ranks it" (
+  seed: u64,
+) {
+  set_time_limit(120s)
+  var rng = random.new(seed), names_in = Map<Text, List<Text>>()
+  var table = after("n{alike_combatants.map(name => "{name} 10\r").join("")}\r")
+  selected = one_of(alike_combatants, edit rng)
+  for _ in 0..1 + rng.below(6) {
+    (effect, other) = (one_of(alike_effects, edit rng), one_of(alike_combatants, edit rng))
+    (caster, target) = if rng.below(2) == 0 { (selected, other) } else { (other, selected) }
+    names_in["{caster}'s {effect} on {target}"] = [effect, caster, target]
+    table.select(target)
+    table.press("a{effect}")
+    table.choose_where(
+      row => row.starts_with("{effect} until ") or row.starts_with("{effect} for ")
+    )
+    table.press("{caster}\r")
+    table.press(if table.screen.contains("Concentration: on") { "\t5\r" } else { "5\r" })
+  }
+
+  table.select(selected)
+  for name in alike_combatants[..] + alike_effects[..] {
+    table.press(one_of(["e", "+", "-"], edit rng))
+    titles = table.offered_titles()
+    spelling = one_of([name, unicode.lower(name), unicode.upper(name)], edit rng)
+    typed = "{one_of(gaps, edit rng)}{spelling}{one_of(gaps, edit rng)}"
+    table.press(typed)
+
+    ranked = catalog.matches(typed, titles).map(at => titles[at])
+    named = (ranked + titles.filter(title => not ranked.has(title))).filter(
+      title => names_in[title].has(name)
+    )
+    expect table.offered_titles() == named + ranked.filter(title => not named.has(title))
+    table.press(escape)
+  }
 }
 
 // Keys that reach every dialog, and text that's odd to type in one.
