@@ -4,6 +4,10 @@
 - Should `-` take off an effect's last round before its caster has begun a later turn? For now it's
   refused, with a warning that points to `e`. The ticket says that such an effect "has run out",
   but SPEC.md and rule 2 say that none runs out that soon, and the ticket doesn't lift that rule.
+- At `e`, `+` and `-`, which goes first if what's typed is one row in full, and also the whole name
+  of another row's effect, caster or target? It takes a name such as "Cleric's Bless on Orc". The
+  owner asks both that a whole name highlights its row and that a row typed in full "still leads".
+  For now the row that's typed in full leads, and the other is next.
 
 ## Rules that must always hold
 1. An effect that lasts until the start of its caster's next turn ends at the moment that turn
@@ -78,7 +82,9 @@
 - Applying an effect again adds a second one, with its own duration, even if its casting joins the
   first one's.
 - In every list, a combatant or any other row whose whole name is what was typed comes first,
-  ignoring case and the spaces around it. The offer of a new effect by that name stays last.
+  ignoring case and the spaces around it. The offer of a new effect by that name stays last. At `e`,
+  `+` and `-`, the rows whose effect, caster or target has that whole name come next, and then the
+  rest. Each group stays as the search ranks it.
 - The suggested caster is whoever is acting, or between turns the selected combatant. The suggested
   durations follow fifth-edition D&D where it gives one in turns or minutes.
 - At `n`, a paste with two or more lines that aren't blank is a roster. Its lines are added at once

@@ -28,8 +28,11 @@ the right moment even when its caster delays or moves in the order. The encounte
 
 Space, `d` and `s` select whoever is then acting or up, and the order scrolls to show them.
 
-In each list, type a few letters or use the arrows, and press Enter. An effect can have any name,
-and its duration can be a number of rounds, typed as `3`, `3r` or `for 3 rounds`.
+In each list, type a few letters or use the arrows, and press Enter. At `e`, `+` and `-`, the whole
+name of an effect, a caster or a target puts its rows first.
+
+An effect can have any name, and its duration can be a number of rounds, typed as `3`, `3r` or
+`for 3 rounds`.
 
 One trip through `a` is a casting, which gives each target an effect of its own. A caster
 concentrates on one casting at a time. It loses that at `c`, when it casts again with concentration
@@ -113,6 +116,9 @@ That the screen never bypasses the actions, by replacing all of its state, is on
   of rounds.
 - The duration question names each concentration that Enter would end, and no other.
 - A combatant whose whole name is typed as the caster is offered first.
+- At `e`, `+` and `-`, if the whole name of a row's effect, caster or target is typed, the first row
+  has that name, or was itself typed in full. The order of the other rows is only tested, and so is
+  that typing moves the highlight to the first.
 - If a duration is typed with a digit in it, no number of rounds is offered or applied but the one
   that was typed.
 - Text that's read as a count offers just that many rounds, or nothing if it's out of range. Any

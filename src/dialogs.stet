@@ -432,7 +432,7 @@ fn pick_active_effect(edit app: App, title: Str, ids: [Id<Effect>]) -> Id<Effect
   }
 
   titles = ids.map(id => news.title(app.fight, app.fight.effects.at(id)))
-  found = catalog.matches(app.typed, titles)
+  found = effects_matching(app, ids, titles)
   choices = found.map(at => Choice {
     name: titles[at],
     detail: news.time_left(app.fight, app.fight.effects.at(ids[at])),
@@ -440,6 +440,32 @@ fn pick_active_effect(edit app: App, title: Str, ids: [Id<Effect>]) -> Id<Effect
 
   at = try pick(edit app, title, "a few letters of an effect", choices)
   ids[found[at]]
+}
+
+// Returns the positions of the effects that match. Those whose title, name, caster or target was
+// typed in full come first, and each group stays as the search ranks it.
+fn effects_matching(app: App, ids: [Id<Effect>], titles: [Text]) -> List<Size> {
+  claim if ids.any(id => has_name(app.fight, id, app.typed)) {
+    result.first() is some(at)
+      and (catalog.is_same_name(titles[at], app.typed) or has_name(app.fight, ids[at], app.typed))
+  }
+
+  key = unicode.name_key(app.typed)
+  positions = List.filled_by(ids.size, at => Size(at))
+  is_named = positions.map(at => {
+    effect = app.fight.effects.at(ids[at])
+    [
+      titles[at][..],
+      effect.name,
+      app.fight.name_of(effect.caster),
+      app.fight.name_of(effect.target),
+    ].any(name => unicode.name_key(name) == key)
+  })
+
+  // The search can miss a whole name, as it does Strauß if STRAUSS is typed.
+  ranked = catalog.matches(app.typed, titles)
+  missed = positions.filter(at => is_named[at] and not ranked.has(at))
+  ranked.filter(at => is_named[at]) + missed + ranked.filter(at => not is_named[at])
 }
 
 // Whether this is the whole name of the effect, of its caster or of its target.

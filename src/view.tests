@@ -1173,6 +1173,17 @@ test "an effect's whole name goes first at e" {
   expect table.row().starts_with("Cleric's Shield of Faith on Archmage Ilsabet ")
 }
 
+test "a whole name is found even if the search would miss it" {
+  typed = each("STRAUSS", "Strauß\u{a0}")
+  expect after("nStrauß 9\r\rabless\r\r\re{typed}").offered_titles() == ["Strauß's Bless on Strauß"]
+}
+
+test "a row that's typed in full leads, even if another row's effect has that name" {
+  row = "Cleric's Bless on Cleric"
+  expect after("{trio}a{row}\r\r5\rabless\r\r\re{row}").offered_titles()
+    == [row, "Cleric's {row} on Cleric"]
+}
+
 // Names that are inside one another, that both a combatant and an effect have, or whose capitals
 // are other letters.
 const alike_combatants = ["Goblin", "Goblin 2", "Hobgoblin", "Shield", "Strauß", "Straußen"]
