@@ -329,6 +329,40 @@ test "a name that begins with for isn't the opening of a count" {
   expect table.offers().has("until the end of Forester 2's next turn")
 }
 
+// Cleric, in its first turn, is casting Slow on Orc, and is asked how long it lasts.
+const slowing_orc = "{trio}{down}{down}aslow\r\r"
+
+test "a duration in words offers nothing, and says how to write a count" {
+  typed = each("ten", "one", "six", "one turn", "hour", "end of this turn", "eot", "round 1")
+  var table = after("{slowing_orc}{typed}")
+  expect table.offers().is_empty() and table.screen.contains(count_hint)
+  table.press("\r")
+  expect table.effects().is_empty() and table.screen.contains("How long does Slow last?")
+}
+
+test "a duration is found by the beginnings of its words, in any order and either case" {
+  (typed, offer) = each(
+    ("end orc", "until the end of Orc's next turn"),
+    ("ORC END", "until the end of Orc's next turn"),
+    ("st cl", "until the start of Cleric's next turn"),
+    ("hand", "until it's ended by hand"),
+    ("round", "for 10 rounds"),
+    ("2r", "for 2 rounds"),
+  )
+
+  expect after("{slowing_orc}{typed}").offers() == [offer]
+}
+
+test "a number in a name finds a duration only as the beginning of a word" {
+  asked = "nCleric 20\rBandit 15\rBandit 14\r\r {down}{down}aslow\r\r"
+  expect after("{asked}{each("r2", "rnd 2")}").offers().is_empty()
+  expect after("{asked}end ban 2").offers() == ["until the end of Bandit 2's next turn"]
+}
+
+test "an effect is still found by any of its letters" {
+  expect after("{trio}arof").row().starts_with("Ray of Frost ")
+}
+
 // Numbers that are in the tracker's own wordings or in a name, beside others that are drawn.
 fn number_from(choice: u8, drawn: Int) -> Int { [0, 1, 2, 10, 100, -1].get(choice % 8) else drawn }
 
