@@ -33,6 +33,7 @@
 14. While there are combatants, no key quits unless "Quit?" is showing.
 15. A name that's typed in full at `e`, `+` or `-` highlights a row with that effect, caster or
     target, if there is one. Only a row that's itself typed in full goes before it.
+16. A duration that's searched for is applied only if each typed word begins one of its words.
 
 ## Other rules
 - An effect that's timed by its target's turn is held until its caster has begun a later turn. If

@@ -287,6 +287,17 @@ fn choose_duration(edit app: App, draft: Casting) {
     }
   }
 
+  // A duration that's searched for is applied only if each typed word begins one of its words.
+  claim before App.apply(_, chosen) {
+    if number_of_count(old app.typed) is none {
+      every typed in unicode.words(old app.typed) {
+        any word in unicode.words(wording(old app, draft, chosen.lasts)) {
+          unicode.name_key(word).starts_with(unicode.name_key(typed))
+        }
+      }
+    }
+  }
+
   // This leaves what was typed and the highlight as they are.
   ui.intercept_keys(event => {
     if event is not :key(:tab, :plain) { return false }

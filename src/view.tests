@@ -363,6 +363,47 @@ test "an effect is still found by any of its letters" {
   expect after("{trio}arof").row().starts_with("Ray of Frost ")
 }
 
+// A few words that are each the beginning of one of the row's words.
+fn some_beginnings(row: Str, edit rng: random.Rng) -> Text {
+  words = row.words().filter(word => word[0].is_letter())
+  List
+    .filled_by(rng.below(3), _ => words[rng.below(words.size)].first_bytes(1 + rng.below(6)))
+    .join(" ")
+}
+
+test "a search offers just the durations whose words it begins, or else the hint" (seed: u64) {
+  set_time_limit(120s)
+  var rng = random.new(seed)
+  names = ["Orc", "Tenser", "Bandit 2", "Half-Orc", "Hound of the End"]
+  (caster, target) = (one_of(names, edit rng), one_of(names, edit rng))
+  spell = one_of(["slow", "fly", "command", "prone"], edit rng)
+  asked =
+    after("n{caster} 18\r{target} 12\r\r {one_of([down, "", "m{down}m"], edit rng)}a{spell}\r\r")
+  rows = asked.offers()
+  for _ in 0..10 {
+    row = rows[rng.below(rows.size)]
+    stray =
+      one_of(["", "", some_letters(row, edit rng), "ten", "one", "this", "orc", "t 2"], edit rng)
+    search = "{some_beginnings(row, edit rng)} {stray} {some_beginnings(row, edit rng)}"
+    var table = copy asked
+    table.press(if rng.below(2) == 0 { search } else { search.upper_ascii() })
+
+    wanted = catalog.matches(search, rows).map(at => rows[at]).filter(offer => {
+      search.words().all(word => " {offer}".lower_ascii().contains(" {word}".lower_ascii()))
+    })
+
+    expect table.offers() == wanted and table.screen.contains(count_hint) == wanted.is_empty()
+    heard = table.hear("\r")
+    expect if wanted.first() is some(first) {
+      heard[0].ends_with(", {first}.")
+    } else {
+      heard.is_empty()
+    }
+
+    expect (table.app.dialog is some(:choosing_duration(_))) == wanted.is_empty()
+  }
+}
+
 // Numbers that are in the tracker's own wordings or in a name, beside others that are drawn.
 fn number_from(choice: u8, drawn: Int) -> Int { [0, 1, 2, 10, 100, -1].get(choice % 8) else drawn }
 
