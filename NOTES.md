@@ -77,9 +77,11 @@
   of that word after it. Case doesn't matter, nor do spaces around those parts.
 - A count of 1 or more that fits in 64 bits offers only that many rounds. Any other text that begins
   with a number, such as `0` or `2 rnds`, offers nothing, even if the number is in a combatant's
-  name. The question then says how to write a count, and Enter leaves it open.
-- Any other text with a digit offers no duration in rounds, but still finds those that name a
-  combatant such as Goblin 2.
+  name.
+- Any other text offers a duration only if each of its words begins one of the duration's, ignoring
+  case but not accents. Only spaces separate words, so `orc` doesn't find Half-Orc. Text with a
+  digit offers no duration in rounds, but still finds those that name a combatant such as Goblin 2.
+- Whenever no duration is offered, the question says how to write a count, and Enter leaves it open.
 - Applying an effect again adds a second one, with its own duration, even if its casting joins the
   first one's.
 - In every list, a combatant or any other row whose whole name is what was typed comes first,

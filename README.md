@@ -32,7 +32,8 @@ In each list, type a few letters or use the arrows, and press Enter. At `e`, `+`
 name of an effect, a caster or a target puts its rows first.
 
 An effect can have any name, and its duration can be a number of rounds, typed as `3`, `3r` or
-`for 3 rounds`.
+`for 3 rounds`. Other durations are found by the beginnings of their words, as in `end orc`. A count
+needs digits: `ten` isn't ten rounds, and it still finds the turns of a combatant named Tenser.
 
 One trip through `a` is a casting, which gives each target an effect of its own. A caster
 concentrates on one casting at a time. It loses that at `c`, when it casts again with concentration
@@ -123,8 +124,9 @@ That the screen never bypasses the actions, by replacing all of its state, is on
   that was typed.
 - Text that's read as a count offers just that many rounds, or nothing if it's out of range. Any
   duration that begins with a number in digits lasts exactly that many rounds, or isn't applied.
-  Recognizing such text is only tested. A number in words isn't a count: `ten` is searched for like
-  any other letters, and can find a different duration.
+  Recognizing such text is only tested.
+- If what's typed isn't read as a count, a duration is applied only if each typed word begins one of
+  its words. That every such duration is offered is only tested, and so is the hint when none is.
 - A pasted roster adds one combatant for each line that isn't blank, or nobody if any line can't be
   read. Splitting the paste into lines, and reading each name and initiative, are only tested.
 

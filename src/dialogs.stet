@@ -290,11 +290,7 @@ fn choose_duration(edit app: App, draft: Casting) {
   // A duration that's searched for is applied only if each typed word begins one of its words.
   claim before App.apply(_, chosen) {
     if number_of_count(old app.typed) is none {
-      every typed in unicode.words(old app.typed) {
-        any word in unicode.words(wording(old app, draft, chosen.lasts)) {
-          unicode.name_key(word).starts_with(unicode.name_key(typed))
-        }
-      }
+      begins_words(old app.typed, wording(old app, draft, chosen.lasts))
     }
   }
 
@@ -308,9 +304,8 @@ fn choose_duration(edit app: App, draft: Casting) {
   durations = durations_matching(app, draft)
   choices = durations.map(lasts => Choice { name: wording(app, draft, lasts) })
   title = "How long does {draft.name} last?"
-  hint = if begins_with_number(app.typed) { count_hint } else { "" }
   stakes = Stakes { concentrates: draft.concentrates, losses: news.forecast(app.fight, draft) }
-  at = pick(edit app, title, "a few letters, or a number of rounds", choices, hint, stakes)
+  at = pick(edit app, title, "a few letters, or a number of rounds", choices, count_hint, stakes)
     else return
   app.apply(Casting { ..draft, lasts: durations[at] })
 }
@@ -343,12 +338,16 @@ fn durations_matching(app: App, draft: Casting) -> List<Lasts> {
     }
   }
 
+  claim if number_of_count(app.typed) is none {
+    every lasts in result { begins_words(app.typed, wording(app, draft, lasts)) }
+  }
+
   if number_of_count(app.typed) is some(written) {
     number = written.to_int() else return []
     return if Rounds.of(number) is some(rounds) { [:rounds(rounds)] } else { [] }
   }
 
-  // The search would find "2 rnds" in "until the start of Bandit 2's next turn".
+  // The search would find "2 end" in "until the end of Bandit 2's next turn".
   if begins_with_number(app.typed) { return [] }
 
   var durations = common_durations.filter(lasts => lasts != draft.lasts)
@@ -362,10 +361,26 @@ fn durations_matching(app: App, draft: Casting) -> List<Lasts> {
     distinct.push(lasts)
   }
 
-  // The search takes digits as letters, so it would find "nd 1" in "for 10 rounds".
-  found = catalog.matches(app.typed, wordings).map(at => distinct[at])
+  // The search ranks them, but alone it would find "ten" in "until the end of Orc's next turn".
+  found = catalog.matches(app.typed, wordings)
+    .map(at => distinct[at])
+    .filter(lasts => begins_words(app.typed, wording(app, draft, lasts)))
+
+  // The search takes digits as letters, so it would find "round 1" in "for 10 rounds".
   has_digit = app.typed.bytes.any(c => c.is_digit())
   if has_digit { found.filter(lasts => lasts is not :rounds(_)) } else { found }
+}
+
+// Whether each typed word begins one of the text's words, ignoring case.
+fn begins_words(typed: Str, text: Str) -> Bool {
+  claim result == every beginning in unicode.words(typed) {
+    any word in unicode.words(text) {
+      unicode.name_key(word).starts_with(unicode.name_key(beginning))
+    }
+  }
+
+  keys = unicode.words(text).map(word => unicode.name_key(word))
+  unicode.words(typed).all(word => keys.any(key => key.starts_with(unicode.name_key(word))))
 }
 
 // Whether a digit comes first, after any "for", signs and spaces.

@@ -316,12 +316,13 @@ test "a miswritten count offers nothing, and says how to write one" {
   expect table.screen.contains(count_hint)
 }
 
-test "a count, a search and an empty question get no hint" {
+test "the hint shows only while nothing is offered" {
   expect after("{slowing_bandit}2r").offers() == ["for 2 rounds"]
   expect after("{slowing_bandit}end bandit 2").offers()[0]
     == "until the end of Bandit 2's next turn"
-  typed = each("2r", "end bandit 2", "", "for", "zzz", "bandit 3")
-  expect not after("{slowing_bandit}{typed}").screen.contains(count_hint)
+  expect not after("{slowing_bandit}{each("2r", "end bandit 2", "", "for")}").screen
+    .contains(count_hint)
+  expect after("{slowing_bandit}{each("zzz", "bandit 3")}").screen.contains(count_hint)
 }
 
 test "a name that begins with for isn't the opening of a count" {
@@ -357,6 +358,12 @@ test "a number in a name finds a duration only as the beginning of a word" {
   asked = "nCleric 20\rBandit 15\rBandit 14\r\r {down}{down}aslow\r\r"
   expect after("{asked}{each("r2", "rnd 2")}").offers().is_empty()
   expect after("{asked}end ban 2").offers() == ["until the end of Bandit 2's next turn"]
+}
+
+test "a name's word finds its turns in any case, even if it begins like a number" {
+  (name, typed) = each(("Tenser", "ten"), ("Éowyn", "éo"), ("éowyn", "ÉO"))
+  expect after("nCleric 20\r{name} 12\r\r {down}aslow\r\r{typed}").offers().sorted()
+    == ["until the end of {name}'s next turn", "until the start of {name}'s next turn"]
 }
 
 test "an effect is still found by any of its letters" {
@@ -425,7 +432,7 @@ test "a count offers its own number or nothing, however it's written" (
   expect applied == if number >= 1 { [:rounds(number)] } else { [] }
 }
 
-// Any of a wording's letters, in order, are enough for the search to find that wording.
+// Some of these, such as "fo 1 r", begin the words of "for 10 rounds".
 test "no letters around a number give the effect some other number of rounds" (
   choices: [u8; 3],
   drawn: Int,
@@ -444,7 +451,7 @@ test "no letters around a number give the effect some other number of rounds" (
   })
 }
 
-// The number is in both names, and what follows it is letters of a row, so a search would find it.
+// The number is in both names, and what follows it comes from a row, so a search could find it.
 test "a duration that begins with a number lasts that many rounds, or isn't applied" (seed: u64) {
   var rng = random.new(seed)
   number = [0, 1, 2, 10, 100][rng.below(5)]
@@ -453,7 +460,8 @@ test "a duration that begins with a number lasts that many rounds, or isn't appl
   opening = ["", "", "for", "FOR"][rng.below(4)]
   var table = after("nForester +{number} 18\rFormorian -{number} 12\r\r {down}aslow\r\r")
   rows = table.offers()
-  letters = some_letters(rows[rng.below(rows.size)], edit rng)
+  row = rows[rng.below(rows.size)]
+  letters = one_of([some_letters(row, edit rng), some_beginnings(row, edit rng)], edit rng)
   table.press("{gap[0]}{opening}{gap[1]}{sign}{number}{gap[2]}{letters}")
   is_refused = table.offers().is_empty()
   has_hint = table.screen.contains(count_hint)
@@ -1449,7 +1457,7 @@ fn Table.cast(
   @choose(some_letters(spell.caster, edit rng), spell.caster)
   search = match spell.lasts {
     :rounds(rounds) if rounds != 10 => "{rounds}"
-    else => some_letters(shared_duration(casting), edit rng)
+    else => some_beginnings(shared_duration(casting), edit rng)
   }
 
   @press(search)
