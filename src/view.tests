@@ -95,6 +95,19 @@ test "a tab in the line that's quoted is shown as a space" {
   expect table.screen.contains("\"Orc 99999999999999999999\"")
 }
 
+test "a roster with a number before a line's last column adds nobody" {
+  var table = after("n{paste("Aria\t21\nGoblin\t12\t7\nBorin")}")
+  expect table.names() == "" and table.screen.contains("\"Goblin 12 7\" has a number")
+  expect table.app.warning
+    == "\"Goblin 12 7\" has a number before its last column, so nobody was added."
+  table.press(paste("Goblin 2\t12\t\nHill\tGiant\t\t9"))
+  expect table.roster() == ["12 Goblin 2", "9 Hill Giant"]
+}
+
+test "a single line with a third column is read as it's shown" {
+  expect after("n{paste("Goblin\t12\t7\n")}\r").roster() == ["7 Goblin 12"]
+}
+
 test "a paste of one line waits for Enter, and a tab or a no-break space in it is a space" {
   space = each("\u{a0}", "\t", "\u{202f}")
   (before, behind) = each(("", "\n"), ("", ""), ("\r\n \n", "\r\t\r"))
