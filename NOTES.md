@@ -20,7 +20,8 @@
    chose to delay.
 7. If a number of rounds is typed, the effect gets exactly that number, or isn't applied. That goes
    for any duration that begins with a number, after any `for`, sign and spaces.
-8. A pasted roster adds everyone on it, or nobody.
+8. A pasted roster adds everyone on it, or nobody. It adds nobody if any line has a whole number as
+   a column before its last.
 9. After Space, `d` or `s` begins, ends or delays a turn, whoever is acting or up is selected and on
    the screen.
 10. A combatant concentrates on one casting at most. When it loses concentration, every effect of

@@ -166,6 +166,50 @@ test "a pasted roster does what entering each line would, or else nothing" (seed
   }
 }
 
+// What a spreadsheet's cells might hold. Some of the words are nearly whole numbers.
+const word_cells = [
+  "Goblin", "Goblin 2", "Hill", "3rd", "1.5", "2 3", "-", "99999999999999999999th",
+]
+
+const number_cells = ["12", "7", "0", "-2", "+3", "007", "99999999999999999999"]
+
+// The cells with tabs between them, and with any blank columns and spaces around them.
+fn as_columns(cells: [Text], edit rng: random.Rng) -> Text {
+  edges = ["", "", "", " ", "\u{a0}", "\t", " \t "]
+  cells.map(cell => "{one_of(edges, edit rng)}{cell}{one_of(edges, edit rng)}").join("\t")
+}
+
+test "a roster is added only if each line's one column of numbers is its last" (seed: u64) {
+  var rng = random.new(seed)
+  var lines = List<Text>()
+  var warnings = List<Text>()
+  var initiatives = List<Int>()
+  for _ in 0..2 + rng.below(2) {
+    names = List.filled_by(1 + rng.below(3), _ => {
+      one_of(if rng.below(5) == 0 { number_cells[..] } else { word_cells }, edit rng)
+    })
+
+    last = if rng.below(8) == 0 { "Borin" } else { one_of(number_cells, edit rng) }
+    line = as_columns(names + [last], edit rng)
+    lines.push(line)
+    quote = "\"{unicode.trim(line).replace("\t", " ").replace("\u{a0}", " ")}\""
+    initiative = last.to_int() else {
+      warnings.push("{quote} isn't a name and a whole number, so nobody was added.")
+      continue
+    }
+
+    initiatives.push(initiative)
+    if names.any(cell => number_cells.has(cell)) {
+      warnings.push("{quote} has a number before its last column, so nobody was added.")
+    }
+  }
+
+  table = after("n{paste(lines.join("\n"))}")
+  expect table.app.warning == (warnings.first() else "")
+  added = table.app.fight.combatants.values.map(combatant => combatant.initiative)
+  expect added == if warnings.is_empty() { initiatives } else { [] }
+}
+
 test "Space begins a turn, and then ends it" {
   var table = after(party)
   expect table.screen.contains("Wizard is up, to open round 1")
