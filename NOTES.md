@@ -94,10 +94,13 @@
 - At `n`, a paste with two or more lines that aren't blank is a roster. Its lines are added at once
   and in order, each with its own announcement and its own undo. They end in LF, CR or both, and
   blank ones are skipped. The question stays open, with whatever was typed in it.
-- If a roster has lines that aren't a name and an initiative, the warning quotes the first of them.
-- A paste of one line waits for Enter.
-- In any line at `n`, a tab or a no-break space counts as a space, even inside the name. The Tab key
-  types nothing.
+- Tabs separate a roster's columns. Blank columns don't count, nor do spaces around a column. A
+  column is a whole number if it's digits after any one sign, even too many for an initiative.
+- The warning quotes a roster's first line that isn't a name and an initiative, or that has a number
+  before its last column. A line with both faults gets the warning that it isn't a name and a number.
+- A paste of one line waits for Enter, and its columns aren't checked.
+- In reading a name and an initiative at `n`, a tab or a no-break space counts as a space, even
+  inside the name. The Tab key types nothing.
 - A tie in initiative goes to whoever was added first.
 - A newcomer who lands just above someone who has gone in this round waits for the next round,
   unless someone higher up is acting or is still to go.

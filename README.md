@@ -26,6 +26,9 @@ the right moment even when its caster delays or moves in the order. The encounte
 | Tab | Switches Up and Down between the order and the side panel. In the duration question, it switches concentration on or off. |
 | `q`, Ctrl-C | Quit. If there are combatants they ask first, and `y` or Ctrl-C confirms. |
 
+A roster from a spreadsheet has the initiative as its last column. If any other column is a whole
+number, such as hit points, nobody is added.
+
 Space, `d` and `s` select whoever is then acting or up, and the order scrolls to show them.
 
 In each list, type a few letters or use the arrows, and press Enter. At `e`, `+` and `-`, the whole
@@ -128,7 +131,8 @@ That the screen never bypasses the actions, by replacing all of its state, is on
 - If what's typed isn't read as a count, a duration is applied only if each typed word begins one of
   its words. That every such duration is offered is only tested, and so is the hint when none is.
 - A pasted roster adds one combatant for each line that isn't blank, or nobody if any line can't be
-  read. Splitting the paste into lines, and reading each name and initiative, are only tested.
+  read or has a number before its last column. Splitting the paste into lines, reading each name and
+  initiative, and finding such a number are only tested.
 
 ## What's only tested
 Random fights, short and long, are compared with a plain model (src/model.tests). They're played
@@ -141,7 +145,8 @@ out together, unless one is lengthened or shortened.
 A list's highlighted row is tested to show in full on screens from 60 columns by 10 rows, with names
 of up to 20 characters, and so is what a casting would end, if need be by Page Down. From 50 by 7,
 every ending is tested to be readable in the log, and whoever is acting or up to be in view after
-each turn. Random rosters are pasted, and compared with entering the same lines.
+each turn. Random rosters are pasted, and compared with entering the same lines, and random columns
+are tested to give the right warning.
 
 That no key quits a fight unless "Quit?" is showing is tested with each key of an English keyboard,
 with any modifiers and in every question, and with random runs of keys.

@@ -83,7 +83,7 @@ fn add_combatants(edit app: App) {
 
 fn add_roster(edit app: App, lines: [Str]) {
   // It adds a combatant for each line, each as a change of its own, or else it changes nothing.
-  claim if lines.all(line => parse_combatant(line) is not none) {
+  claim if lines.all(line => parse_combatant(line) is not none and not has_early_number(line)) {
     app.fight.order.size == old app.fight.order.size + lines.size
       and app.history.size == old app.history.size + lines.size
   } else {
@@ -94,14 +94,31 @@ fn add_roster(edit app: App, lines: [Str]) {
 
   var newcomers = List<(Text, Int)>()
   for line in lines {
-    newcomer = parse_combatant(line) else return app.warning.add(
-      "\"{with_plain_spaces(unicode.trim(line))}\" isn't a name and a whole number, so nobody was added."
-    )
+    newcomer = parse_combatant(line)
+      else return app.warning.add(roster_warning(line, "isn't a name and a whole number"))
+    if has_early_number(line) {
+      return app.warning.add(roster_warning(line, "has a number before its last column"))
+    }
 
     newcomers.push(newcomer)
   }
 
   for (name, initiative) in newcomers { app.add(name, initiative) }
+}
+
+fn roster_warning(line: Str, fault: Str) -> Text {
+  "\"{with_plain_spaces(unicode.trim(line))}\" {fault}, so nobody was added."
+}
+
+// Whether a column before the last is a whole number, of any size. Blank columns don't count.
+fn has_early_number(line: Str) -> Bool {
+  columns = unicode.trim(line).split('\t').list()
+  columns[..columns.size - 1].any(column => is_whole_number(unicode.trim(column)))
+}
+
+fn is_whole_number(text: Str) -> Bool {
+  digits = text.strip_prefix("+") else text.strip_prefix("-") else text
+  not digits.is_empty() and digits.bytes.all(c => c.is_digit())
 }
 
 fn confirm_quit(edit app: App) {

@@ -119,15 +119,22 @@ test "a paste of one line waits for Enter, and a tab or a no-break space in it i
 
 fn one_of(texts: [Str], edit rng: random.Rng) -> Text { "{texts[rng.below(texts.size)]}" }
 
-// The lines as they might be copied, with any kind of space, line ending and blank line.
+// The line with any kind of space in place of each of its own.
+fn respaced(line: Str, edit rng: random.Rng) -> Text {
+  var text = ""
+  for c in line.bytes {
+    if c == ' ' { text.add(one_of([" ", "\t", "\u{a0}"], edit rng)) } else { text.push(c) }
+  }
+
+  text
+}
+
+// The lines as they might be copied, with any kind of line ending and blank line.
 fn as_copied(lines: [Text], edit rng: random.Rng) -> Text {
   endings = ["\n", "\r", "\r\n", "\n\n", "\r \t\r", "\n\u{a0}\r\n"]
   var text = one_of(["", "", "\n", " \r\n"], edit rng)
   for at, line in lines {
-    for c in line.bytes {
-      if c == ' ' { text.add(one_of([" ", "\t", "\u{a0}"], edit rng)) } else { text.push(c) }
-    }
-
+    text.add(line)
     if at < lines.size - 1 or rng.below(2) == 0 { text.add(one_of(endings, edit rng)) }
   }
 
@@ -135,21 +142,28 @@ fn as_copied(lines: [Text], edit rng: random.Rng) -> Text {
 }
 
 test "a pasted roster does what entering each line would, or else nothing" (seed: u64) {
-  var rng = random.new(seed), lines = List<Text>(), first_bad: Text? = none
+  var rng = random.new(seed), lines = List<Text>(), copied = List<Text>()
+  var first_bad: Text? = none
   for _ in 0..2 + rng.below(5) {
     if rng.below(8) == 0 {
       bad = one_of(["Borin", "12", "Dire Wolf", "Orc 1.5", "Orc 99999999999999999999"], edit rng)
       if first_bad is none { first_bad = bad }
       lines.push(bad)
+      copied.push(respaced(bad, edit rng))
     } else {
       name = one_of(["Orc", "orc", "Orc 2", " Dire Wolf "], edit rng)
-      lines.push("{name} {rng.below(25) - 3}{one_of(["", " "], edit rng)}")
+      line = "{name} {rng.below(25) - 3}{one_of(["", " "], edit rng)}"
+      spaced = respaced(line, edit rng)
+      has_early_number = name == "Orc 2" and spaced.starts_with("Orc\t2\t")
+      if has_early_number and first_bad is none { first_bad = line.trim() }
+      lines.push(line)
+      copied.push(spaced)
     }
   }
 
   opening = "{one_of(["", party, "{party}   "], edit rng)}n"
   half_typed = one_of(["", "Ogr", "Ogre 4"], edit rng)
-  var pasted = after("{opening}{half_typed}{paste(as_copied(lines, edit rng))}")
+  var pasted = after("{opening}{half_typed}{paste(as_copied(copied, edit rng))}")
   var entered = after(if first_bad is none { "{opening}{lines.join("\r")}\r" } else { opening })
   expect pasted.app.dialog is some(:adding) and pasted.app.typed == half_typed
   if first_bad is some(bad) {
