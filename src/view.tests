@@ -1380,6 +1380,30 @@ test "the rows with a whole name go first, and each group stays as the search ra
   }
 }
 
+// Cleric has put Bless on Orc twice, the second time with concentration off.
+const blessed_twice = "{trio}{down}{down}abless\r\r\rabless\r\r\t\r"
+
+test "of two like effects, the row of the one that's concentrated on says so" {
+  var table = after("{blessed_twice}{each("e", "+", "-")}")
+  expect table.row() == "Cleric's Bless on Orc for 10 more rounds (concentration)"
+  table.press(down)
+  expect table.row() == "Cleric's Bless on Orc for 10 more rounds" and table.offers().size == 2
+}
+
+test "only the row that says concentration stops it, and the announcements don't say so" {
+  var table = after(blessed_twice)
+  ending: List<Text> = ["Bless is dismissed.", "Cleric's Bless on Orc ends."]
+  expect table.hear("e{down}\r") == ending and table.concentrating() == ["Cleric"]
+  table.press("u")
+  expect table.hear("e\r") == ending and table.concentrating().is_empty()
+  expect table.titles() == ["Cleric's Bless on Orc"]
+}
+
+test "the side panel and the search leave out the word concentration" {
+  expect not after(blessed_twice).screen.contains("(concentration)")
+  expect after("{blessed_twice}{each("e", "+", "-")}concentration").offers().is_empty()
+}
+
 // Keys that reach every dialog, and text that's odd to type in one.
 const any_keys = [
   " ",
