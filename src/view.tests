@@ -1561,7 +1561,9 @@ fn Table.cast(
   @choose("", shared_duration(casting))
 }
 
-fn spell_row(spell: Spell) -> Text { "{spell.title()} {spell.time_left()}" }
+fn spell_row(spell: Spell) -> Text {
+  "{spell.title()} {spell.time_left()}{if spell.concentrates { " (concentration)" } else { "" }}"
+}
 
 // Selects the spell's caster or its target, presses the key, and chooses the spell from the list.
 fn Table.choose_spell(edit self, key: Str, spell: Spell, model: Model, edit rng: random.Rng) {
@@ -1624,8 +1626,8 @@ fn play_by_keys(chosen: [Step], seed: u64) {
     before = table.app.fight
     table.take_step(step, name, model, edit rng)
 
-    // Rows that read the same can differ in concentration, or in the duration that they were given,
-    // and the player may have taken either.
+    // Rows that read the same can differ in the duration that they were given, and the player may
+    // have taken either.
     if step is :dismiss(at) {
       twin = changed_spell(model, before, table.app.fight) else panic("an effect has ended")
       expect spell_row(model.spells[twin]) == spell_row(model.spells[at])
