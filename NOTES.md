@@ -71,6 +71,8 @@
 - `+` and `-` offer the effects on or from the selected combatant that were given a number of
   rounds, even those in their last. With none, they're refused. They work during a turn and between
   turns, and they neither use nor clear the marks.
+- At `e`, `+` and `-`, an effect that its caster is concentrating on has " (concentration)" after its
+  time left. The search ignores that word, and the side panel and the announcements don't add it.
 - An effect whose last round is taken off runs out at once, unless rule 2 forbids that.
 - Lengthening is refused if N, which includes the rounds that have passed, would go above
   9,223,372,036,854,775,807. Enter closes the list even if the change is refused.

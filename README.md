@@ -32,7 +32,8 @@ number, such as hit points, nobody is added.
 Space, `d` and `s` select whoever is then acting or up, and the order scrolls to show them.
 
 In each list, type a few letters or use the arrows, and press Enter. At `e`, `+` and `-`, the whole
-name of an effect, a caster or a target puts its rows first.
+name of an effect, a caster or a target puts its rows first, and an effect that its caster is
+concentrating on says "(concentration)".
 
 An effect can have any name, and its duration can be a number of rounds, typed as `3`, `3r` or
 `for 3 rounds`. Other durations are found by the beginnings of their words, as in `end orc`. A count
@@ -137,10 +138,10 @@ That the screen never bypasses the actions, by replacing all of its state, is on
 ## What's only tested
 Random fights, short and long, are compared with a plain model (src/model.tests). They're played
 directly, and also by keys alone, by a player who finds each row by reading the screen. That tests
-what each key does to the fight, the time that an effect is said to have left, and the announcements
-of castings, added or removed rounds, lost concentration, held effects, lost readied actions and new
-rounds. It also tests that two of a caster's effects that are said to have the same time left run
-out together, unless one is lengthened or shortened.
+what each key does to the fight, the time that an effect is said to have left, which rows say
+"(concentration)", and the announcements of castings, added or removed rounds, lost concentration,
+held effects, lost readied actions and new rounds. It also tests that two of a caster's effects that
+are said to have the same time left run out together, unless one is lengthened or shortened.
 
 A list's highlighted row is tested to show in full on screens from 60 columns by 10 rows, with names
 of up to 20 characters, and so is what a casting would end, if need be by Page Down. From 50 by 7,

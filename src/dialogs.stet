@@ -436,7 +436,7 @@ fn choose_dismissal(edit app: App, combatant: Id<Combatant>) {
       and (old app.fight).effects.get(id) is some(effect)
       and (effect.caster == combatant or effect.target == combatant)
       and news.title(old app.fight, effect) == rows[row].name
-      and news.time_left(old app.fight, effect) == rows[row].detail
+      and effect_detail(old app.fight, effect) == rows[row].detail
   }
 
   title = "End an effect on or from {app.fight.name_of(combatant)}"
@@ -452,7 +452,7 @@ fn choose_to_adjust(edit app: App, combatant: Id<Combatant>, adjustment: Adjustm
       and (effect.caster == combatant or effect.target == combatant)
       and effect.lasts is :rounds(_)
       and news.title(old app.fight, effect) == rows[row].name
-      and news.time_left(old app.fight, effect) == rows[row].detail
+      and effect_detail(old app.fight, effect) == rows[row].detail
       and chosen == adjustment
   }
 
@@ -478,11 +478,16 @@ fn pick_active_effect(edit app: App, title: Str, ids: [Id<Effect>]) -> Id<Effect
   found = effects_matching(app, ids, titles)
   choices = found.map(at => Choice {
     name: titles[at],
-    detail: news.time_left(app.fight, app.fight.effects.at(ids[at])),
+    detail: effect_detail(app.fight, app.fight.effects.at(ids[at])),
   })
 
   at = try pick(edit app, title, "a few letters of an effect", choices)
   ids[found[at]]
+}
+
+fn effect_detail(fight: Encounter, effect: Effect) -> Text {
+  left = news.time_left(fight, effect)
+  if effect.concentration is none { left } else { "{left} (concentration)" }
 }
 
 // Returns the positions of the effects that match. Those whose title, name, caster or target was

@@ -1185,7 +1185,7 @@ test "+ adds a round to an effect" {
   expect table.shows_left("for 2 more rounds")
   table.press("+")
   expect table.screen.contains("Lengthen an effect on or from Orc")
-  expect table.row() == "Cleric's Bless on Orc for 2 more rounds"
+  expect table.row() == "Cleric's Bless on Orc for 2 more rounds (concentration)"
   expect table.hear("\r") == ["Cleric's Bless on Orc is lengthened by a round."]
   expect table.app.dialog is none and table.shows_left("for 3 more rounds")
   expect table.concentrating() == ["Cleric"]
@@ -1251,7 +1251,8 @@ test "only an effect that was given a number of rounds can be adjusted" {
   table.press("abless\r\r\r")
   effects = table.effects()
   table.press(key)
-  expect table.row() == "Cleric's Bless on Orc for 10 more rounds" and table.offers().size == 1
+  expect table.row() == "Cleric's Bless on Orc for 10 more rounds (concentration)"
+    and table.offers().size == 1
   expect table.hear(escape).is_empty() and table.app.dialog is none and table.effects() == effects
 
   // A mark doesn't stand in for the selection, and an empty encounter has nothing to offer either.
@@ -1686,7 +1687,7 @@ test "a row that had to be scrolled to is the one that's acted on" {
   }
 
   table.press("e")
-  table.choose("", "Goblin 10's Hex on Goblin until it's ended by hand")
+  table.choose("", "Goblin 10's Hex on Goblin until it's ended by hand (concentration)")
   expect table.news() == ["Hex is dismissed.", "Goblin 10's Hex on Goblin ends."]
   expect table.effects().size == 11
 }
@@ -1696,6 +1697,16 @@ test "a long row in a picker isn't cut short" {
   expect table.row()
     == "Ancient Red Dragon's Frightened on Hobgoblin Captain "
       + "until the start of Ancient Red Dragon's next turn"
+}
+
+test "the longest row of an effect can be read on a screen of 60 by 10" {
+  (caster, target, spell) = ("Ancient Black Dragon", "Hobgoblin Warchanter", "Greater Invisibility")
+  var table = after("n{caster} 18\r{target} 12\r\r {down}a{spell}\r\rstart hob\r")
+  table.session.resize((60, 10))
+  table.press("e")
+  expect table.row()
+    == "{caster}'s {spell} on {target} until the start of {target}'s next turn, "
+      + "but at least until {caster}'s next turn (concentration)"
 }
 
 test "a picker's highlight stays in view on a short screen" {
