@@ -1,9 +1,6 @@
 # Notes
 
 ## Open questions about the spec
-- Should `-` take off an effect's last round before its caster has begun a later turn? For now it's
-  refused, with a warning that points to `e`. The ticket says that such an effect "has run out",
-  but SPEC.md and rule 2 say that none runs out that soon, and the ticket doesn't lift that rule.
 - At `e`, `+` and `-`, which goes first if what's typed is one row in full, and also the whole name
   of another row's effect, caster or target? It takes a name such as "Cleric's Bless on Orc". The
   owner asks both that a whole name highlights its row and that a row typed in full "still leads".
@@ -73,7 +70,8 @@
   turns, and they neither use nor clear the marks.
 - At `e`, `+` and `-`, an effect that its caster is concentrating on has " (concentration)" after its
   time left. The search ignores that word, and the side panel and the announcements don't add it.
-- An effect whose last round is taken off runs out at once, unless rule 2 forbids that.
+- An effect whose last round is taken off runs out at once. Until its caster has begun a later turn,
+  `-` refuses to take that round off, with a warning that points to `e`.
 - Lengthening is refused if N, which includes the rounds that have passed, would go above
   9,223,372,036,854,775,807. Enter closes the list even if the change is refused.
 - A count of rounds is a whole number, which may have `for` before it, and `rounds` or any beginning

@@ -27,7 +27,9 @@ the right moment even when its caster delays or moves in the order. The encounte
 | `q`, Ctrl-C | Quit. If there are combatants they ask first, and `y` or Ctrl-C confirms. |
 
 A roster from a spreadsheet has the initiative as its last column. If any other column is a whole
-number, such as hit points, nobody is added.
+number, such as hit points, nobody is added. A roster needs a terminal that marks pastes, as most
+do. In any other, its lines arrive as typed keys: their columns aren't checked, a blank line closes
+the question, and the lines after that run as commands.
 
 Space, `d` and `s` select whoever is then acting or up, and the order scrolls to show them.
 
@@ -35,9 +37,13 @@ In each list, type a few letters or use the arrows, and press Enter. At `e`, `+`
 name of an effect, a caster or a target puts its rows first, and an effect that its caster is
 concentrating on says "(concentration)".
 
-An effect can have any name, and its duration can be a number of rounds, typed as `3`, `3r` or
-`for 3 rounds`. Other durations are found by the beginnings of their words, as in `end orc`. A count
-needs digits: `ten` isn't ten rounds, and it still finds the turns of a combatant named Tenser.
+An effect can have any name. At `a`, a name that the tracker doesn't know is the last row, as it was
+typed. Such an effect, even `Paralysed` for Paralyzed, has none of a known effect's rules: it
+doesn't get that effect's suggested duration or concentration, and it incapacitates nobody.
+
+A duration can be a number of rounds, typed as `3`, `3r` or `for 3 rounds`. Other durations are
+found by the beginnings of their words, as in `end orc`. A count needs digits: `ten` isn't ten
+rounds, and it still finds the turns of a combatant named Tenser.
 
 One trip through `a` is a casting, which gives each target an effect of its own. A caster
 concentrates on one casting at a time. It loses that at `c`, when it casts again with concentration
