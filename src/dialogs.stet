@@ -512,7 +512,8 @@ fn effects_matching(app: App, ids: [Id<Effect>], titles: [Text]) -> List<Size> {
 
   // The search can miss a whole name, as it does Strauß if STRAUSS is typed.
   ranked = catalog.matches(app.typed, titles)
-  missed = positions.filter(at => is_named[at] and not ranked.has(at))
+  seen = Set.of(ranked)
+  missed = positions.filter(at => is_named[at] and not seen.has(at))
   ranked.filter(at => is_named[at]) + missed + ranked.filter(at => not is_named[at])
 }
 
