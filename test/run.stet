@@ -59,8 +59,12 @@ fn main() {
   terminal.add(" {home}s".bytes)
   wait_for(terminal, edit screen, "Goblin's Ray of Frost on Goblin ends.")
 
-  // A far longer roster than any table has is pasted, as from a spreadsheet.
-  terminal.add("n\x1b[200~{"Orc\t3\r\n".repeat(roster_lines)}\x1b[201~".bytes)
+  // A far longer roster than any table has is pasted, as from a spreadsheet. At first, its last
+  // line has hit points too.
+  roster = "Orc\t3\r\n".repeat(roster_lines)
+  terminal.add("n\x1b[200~{roster}Ogre\t3\t59\x1b[201~".bytes)
+  wait_for(terminal, edit screen, "\"Ogre 3 59\" has a number")
+  terminal.add("\x1b[200~{roster}\x1b[201~".bytes)
   wait_for(terminal, edit screen, "Orc {roster_lines} joins at initiative 3.")
 
   // Everyone concentrates on a spell, and then one casting on all of them ends each of those.
@@ -78,7 +82,13 @@ fn main() {
   wait_for(terminal, edit screen, "Sleep on Orc {roster_lines} is lengthened by a round.")
   terminal.add("-goblin {combatants}\r".bytes)
   wait_for(terminal, edit screen, "Sleep on Goblin {combatants} is shortened by a round.")
-  terminal.add("uuuqy".bytes)
+
+  // Every row has that orc's whole name, and Ctrl-C asks before it throws all of this away.
+  terminal.add("eorc {roster_lines}\r".bytes)
+  wait_for(terminal, edit screen, "Sleep is dismissed.")
+  terminal.add("e\x03".bytes)
+  wait_for(terminal, edit screen, "Quit?")
+  terminal.add("nuuuqy".bytes)
 
   // Read to the end, since it can't end while the terminal's buffer is full.
   while tasks.limit_waits(10s, () => terminal.next()) is not none {}
