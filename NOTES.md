@@ -68,7 +68,7 @@
 - `+` and `-` offer the effects on or from the selected combatant that were given a number of
   rounds, even those in their last. With none, they're refused. They work during a turn and between
   turns, and they neither use nor clear the marks.
-- At `e`, `+` and `-`, an effect that its caster is concentrating on has " (concentration)" after its
+- At `e`, `+` and `-`, an effect that its caster is concentrating on has "(concentration)" after its
   time left. The search ignores that word, and the side panel and the announcements don't add it.
 - An effect whose last round is taken off runs out at once. Until its caster has begun a later turn,
   `-` refuses to take that round off, with a warning that points to `e`.
@@ -97,7 +97,7 @@
 - Tabs separate a roster's columns. Blank columns don't count, nor do spaces around a column. A
   column is a whole number if it's digits after any one sign, even too many for an initiative.
 - The warning quotes a roster's first line that isn't a name and an initiative, or that has a number
-  before its last column. A line with both faults gets the warning that it isn't a name and a number.
+  before its last column. A line with both faults is said not to be a name and a whole number.
 - A paste of one line waits for Enter, and its columns aren't checked.
 - In reading a name and an initiative at `n`, a tab or a no-break space counts as a space, even
   inside the name. The Tab key types nothing.

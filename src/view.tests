@@ -437,6 +437,11 @@ test "a name's word finds its turns in any case, even if it begins like a number
     == ["until the end of {name}'s next turn", "until the start of {name}'s next turn"]
 }
 
+test "in a duration's words, an accent counts and a hyphen doesn't begin a word" {
+  (name, typed) = each(("Éowyn", "start e"), ("Half-Orc", "orc"))
+  expect after("nCleric 20\r{name} 12\r\r {down}aslow\r\r{typed}").offers().is_empty()
+}
+
 test "an effect is still found by any of its letters" {
   expect after("{trio}arof").row().starts_with("Ray of Frost ")
 }
