@@ -2,32 +2,12 @@
 import random
 import unicode
 import ./catalog
+import ./harness {
+  Table, after, any_keys, ctrl_c, down, escape, five, gaps, home, one_of, page_down, page_up, party,
+  paste, select, some_beginnings, some_letters, trio, up,
+}
 import ./model {
   Cast, Model, Referee, Spell, Step, description, drawn_steps, shared_duration, whole_fight,
-}
-
-const escape = "\x1b"
-
-type Table { app: App, session: ui.Session, screen: Text = "", highlighted: Text = "" }
-
-fn Table.new() -> Table { Table { app: App.new(), session: ui.Session.new((80, 24)) } }
-
-fn Table.press(edit self, keys: Str) {
-  @session.send_keys(keys, uses_alt: false)
-  edit app = @app
-  frame = @session.render((edit provider) => with ui.View = edit provider { show(edit app) })
-  @screen = frame.text()
-  @highlighted = ui.highlighted_text(frame)
-}
-
-fn Table.names(self) -> Text {
-  @app.fight.order.map(id => "{@app.fight.name_of(id)}").join(", ")
-}
-
-fn after(keys: Str) -> Table {
-  var table = Table.new()
-  table.press(keys)
-  table
 }
 
 test "an empty encounter says how to start" {
@@ -50,24 +30,6 @@ test "a line with no name or no initiative stays, to be corrected" {
   expect table.names() == "" and table.app.typed == line
   expect table.screen.contains("Type a name and then a whole number")
 }
-
-const party = "nWizard 18\rOrc 12\rCleric 5\r\r"
-
-// What the latest change announced.
-fn Table.news(self) -> List<Text> {
-  @app.log.value.last_items(@app.fresh_lines).map(line => line.text)
-}
-
-// What a terminal sends for a paste.
-fn paste(text: Str) -> Text { "\x1b[200~{text}\x1b[201~" }
-
-// The order, with each combatant's initiative.
-fn Table.roster(self) -> List<Text> {
-  fight = @app.fight
-  fight.order.map(id => "{fight.combatants.at(id).initiative} {fight.name_of(id)}")
-}
-
-fn Table.log(self) -> List<Text> { @app.log.value.map(line => line.text) }
 
 test "a pasted roster adds a combatant for each line, each with its own announcement and undo" {
   var table = after("n{paste("Aria 21\r\nBorin 17\r\rOrc 3\nOrc\t9")}")
@@ -116,8 +78,6 @@ test "a paste of one line waits for Enter, and a tab or a no-break space in it i
   table.press("\r")
   expect table.roster() == ["21 Aria"]
 }
-
-fn one_of(texts: [Str], edit rng: random.Rng) -> Text { "{texts[rng.below(texts.size)]}" }
 
 // The line with any kind of space in place of each of its own.
 fn respaced(line: Str, edit rng: random.Rng) -> Text {
@@ -252,15 +212,6 @@ test "the log scrolls back, and returns to its end when there's news" {
   expect table.screen.contains("Cleric's turn ends.")
 }
 
-const up = "\x1b[A"
-const down = "\x1b[B"
-
-// Each active effect, in the words that are used for it.
-fn Table.effects(self) -> List<Text> {
-  fight = @app.fight
-  fight.effects.values.map(effect => "{news.title(fight, effect)} {news.time_left(fight, effect)}")
-}
-
 test "a few letters apply a spell, which is announced again as it ends" {
   var table = after("{party} {down}arof\r\r\r")
   expect table.news() == ["Wizard puts Ray of Frost on Orc, until the start of Wizard's next turn."]
@@ -298,16 +249,6 @@ test "a number is a duration in rounds, which count down" {
 // The wizard, in its first turn, is casting `spell` on Goblin 2, and has typed how long it lasts.
 fn asked_how_long(spell: Str, typed: Str) -> Table {
   after("nWizard 18\rGoblin 12\rGoblin 12\r\r {down}{down}a{spell}\r\r{typed}")
-}
-
-// The rows of the open picker, as they're drawn between its separator and its hints.
-fn Table.offers(self) -> List<Text> {
-  lines = @screen.lines()
-  separator = lines.find_where(line => line.contains("│ ───")) else panic("a picker is open")
-  hints = lines.find_where(line => line.contains("↑↓")) else panic("a picker is open")
-  lines[separator + 1..hints]
-    .map(line => "{unicode.trim_where(line, c => c is ' ' | '│' | '─' | '╭' | '╮' | '╰' | '╯')}")
-    .filter(row => not row.is_empty())
 }
 
 test "a typed count of rounds is the only offer, and the effect lasts just that long" {
@@ -446,14 +387,6 @@ test "an effect is still found by any of its letters" {
   expect after("{trio}arof").row().starts_with("Ray of Frost ")
 }
 
-// A few words that are each the beginning of one of the row's words.
-fn some_beginnings(row: Str, edit rng: random.Rng) -> Text {
-  words = row.words().filter(word => word[0].is_letter())
-  List
-    .filled_by(rng.below(3), _ => words[rng.below(words.size)].first_bytes(1 + rng.below(6)))
-    .join(" ")
-}
-
 test "a search offers just the durations whose words it begins, or else the hint" (seed: u64) {
   set_time_limit(120s)
   var rng = random.new(seed)
@@ -489,8 +422,6 @@ test "a search offers just the durations whose words it begins, or else the hint
 
 // Numbers that are in the tracker's own wordings or in a name, beside others that are drawn.
 fn number_from(choice: u8, drawn: Int) -> Int { [0, 1, 2, 10, 100, -1].get(choice % 8) else drawn }
-
-const gaps = ["", " ", "  ", "\u{a0}"]
 
 test "a count offers its own number or nothing, however it's written" (
   choices: [u8; 9],
@@ -594,10 +525,6 @@ test "d delays whoever is up, and s has the selected combatant step in" {
   expect table.news()
     == ["Wizard steps in, and the delayed turn begins.", "Wizard's Shield on Wizard ends."]
   expect table.names() == "Orc, Wizard, Cleric" and table.app.selected == 1
-}
-
-fn Table.selected_name(self) -> Text {
-  "{@app.fight.name_of(@app.selected_combatant() else panic("somebody is selected"))}"
 }
 
 test "Space, d and s select whoever is then acting or up, and a refusal or undo doesn't" {
@@ -791,8 +718,6 @@ test "q asks before it throws an encounter away" {
   expect not after("{party}q{each("", "n", escape)}").session.has_quit()
 }
 
-const ctrl_c = "\x03"
-
 test "Ctrl-C cancels the open question, and asks before it throws an encounter away" {
   var table = after(trio)
   table.mark(["Orc"])
@@ -870,26 +795,6 @@ test "Tab goes to the side panel, which scrolls" {
   expect table.screen.contains("Mark 10 from Wizard") and table.app.selected == 0
 }
 
-// Cleric's first turn has begun.
-const five = "nCleric 20\rWizard 18\rOrc 12\rGoblin 8\rRogue 5\r\r "
-
-fn Table.select(edit self, name: Str) {
-  place = @app.fight.order.find_where(id => @app.fight.name_of(id) == name)
-  @press(select(place else panic("{name} is present")))
-}
-
-fn Table.mark(edit self, names: [Str]) {
-  for name in names {
-    @select(name)
-    @press("m")
-  }
-}
-
-// The names that are drawn with a star before them.
-fn Table.starred(self) -> List<Text> {
-  @screen.words().filter_map(word => word.strip_prefix("*")).map(name => "{name}")
-}
-
 test "m marks and unmarks, Esc clears every mark, and neither is announced or undone" {
   var table = after(five)
   log = table.log()
@@ -918,18 +823,6 @@ test "a mark follows its combatant, goes when it leaves, and doesn't come back b
 
 test "a newcomer doesn't inherit the mark of one whose joining was undone" {
   expect after("{party}{down}{down}munOgre 5\r\r").starred().is_empty()
-}
-
-// What some keys announce.
-fn Table.hear(edit self, keys: Str) -> List<Text> {
-  logged = @app.log.size
-  @press(keys)
-  @app.log.value[logged..].map(line => line.text)
-}
-
-// Each active effect, without its time left.
-fn Table.titles(self) -> List<Text> {
-  @app.fight.effects.values.map(effect => news.title(@app.fight, effect)).sorted()
 }
 
 const three_blessed: List<Text> = [
@@ -979,20 +872,6 @@ test "each effect of a casting is timed by its own target" {
   expect table.hear(" ") == ["Round 2", "Cleric's turn begins.", "Cleric's Command on Orc ends."]
   table.press("  ")
   expect table.hear(" ") == ["Wizard's turn ends.", "Cleric's Command on Wizard ends."]
-}
-
-// The sentences in which the duration question names what would end.
-fn Table.forecast(self) -> List<Text> {
-  @screen.split_text("Ends ").list()[1..].map(rest => "Ends {rest.cut('.').0}.")
-}
-
-// The names that the order shows as concentrating.
-fn Table.concentrating(self) -> List<Text> {
-  @screen.lines().filter_map(line => {
-    (before, behind) = line.cut_text("  concentrating")
-    _ = try behind
-    "{try before.cut_last(' ').1}"
-  })
 }
 
 fn after_bless() -> Table {
@@ -1162,9 +1041,6 @@ test "Tab keeps what was typed and the highlight" {
   expect after("{five}abless\r\r{each("end\t{down}", "end{down}\t")}").row()
     == after("{five}abless\r\rend{down}").row()
 }
-
-// Cleric's first turn has begun.
-const trio = "nCleric 20\rWizard 18\rOrc 12\r\r "
 
 // Cleric, in its first turn, has put Bless on Orc, who is selected.
 fn orc_blessed(rounds: Int) -> Table { after("{trio}{down}{down}abless\r\r{rounds}\r") }
@@ -1347,6 +1223,7 @@ test "a row that's typed in full leads, even if another row's effect has that na
 // Names that are inside one another, that both a combatant and an effect have, or whose capitals
 // are other letters.
 const alike_combatants = ["Goblin", "Goblin 2", "Hobgoblin", "Shield", "Strauß", "Straußen"]
+
 const alike_effects = ["Shield", "Shield of Faith", "Goblin Pox", "Fear", "Faerie Fire", "Strauß"]
 
 test "the rows with a whole name go first, and each group stays as the search ranks it" (
@@ -1410,42 +1287,6 @@ test "the side panel and the search leave out the word concentration" {
   expect after("{blessed_twice}{each("e", "+", "-")}concentration").offers().is_empty()
 }
 
-// Keys that reach every dialog, and text that's odd to type in one.
-const any_keys = [
-  " ",
-  "   ",
-  "a",
-  "a\r\r\r",
-  "avic\rc\r\r",
-  "d",
-  "s",
-  "r",
-  "t",
-  "<",
-  ">",
-  "x",
-  "e",
-  "+",
-  "-",
-  "abless\r\r1\r",
-  "m",
-  "c",
-  "u",
-  "n",
-  "[",
-  "]",
-  "\r",
-  "\t",
-  "\x7f",
-  "Orc 3",
-  "竜 -9223372036854775808",
-  "é",
-  "2",
-  up,
-  down,
-  escape,
-]
-
 test "no keys break the screen, at any size" (choices: List<u8>, columns: u8, rows: u8) {
   var table = after(party)
   table.session.resize((columns % 100, rows % 30))
@@ -1503,46 +1344,11 @@ test "whatever came before, a fight is only quit while Quit? is showing" (seed: 
   }
 }
 
-// The rest of this file plays random fights by keys alone, as a game master who knows what they
-// want and reads the screen to find it. The model is told only what was wanted.
-
-const home = "\x1b[H"
+// The tests from here to the long fight play random fights by keys alone, as a game master who
+// knows what they want and reads the screen to find it. The model is told only what was wanted.
 
 // Names that are alike, so that a few letters find several.
 const kinds = ["Orc", "Ogre", "Troll"]
-
-// Some of a row's letters, or often none, so that the row has to be found in lists of every length.
-fn some_letters(row: Str, edit rng: random.Rng) -> Text {
-  var letters = ""
-  share = rng.below(3)
-  for c in row.bytes {
-    if c.is_letter() and rng.below(8) < share { letters.push(c) }
-  }
-
-  letters
-}
-
-// The open picker's highlighted row, with one space between its words.
-fn Table.row(self) -> Text { @highlighted.words().list().join(" ") }
-
-// Goes down the open picker to the first row that's wanted, which has to be there, and chooses it.
-fn Table.choose_where(edit self, is_wanted: fn(Str) -> Bool) {
-  while not is_wanted(@row()) {
-    above = @app.choice
-    @press(down)
-    expect @app.choice > above
-  }
-
-  @press("\r")
-}
-
-fn Table.choose(edit self, search: Str, wanted: Str) {
-  @press(search)
-  @choose_where(row => row == wanted)
-}
-
-// The keys that select a place in the order.
-fn select(place: Int) -> Text { "{home}{down.repeat(place)}" }
 
 fn Table.cast(
   edit self,
@@ -1756,9 +1562,6 @@ test "what a picker acts on could be read in full, on any screen from 60 by 10" 
   ended = table.read_and_choose(rng.below(3))
   expect (table.effects() + [ended]).sorted() == before.sorted()
 }
-
-const page_up = "\x1b[5~"
-const page_down = "\x1b[6~"
 
 // The words inside the open picker, with one space between them.
 fn Table.question(self) -> Text {
