@@ -24,13 +24,15 @@ pub fn select(place: Int) -> Text { "{home}{down.repeat(place)}" }
 
 // ## Openings
 
-pub const party = "nWizard 18\rOrc 12\rCleric 5\r\r"
+// The keys that add Cleric 20, Wizard 18 and these combatants, and close the question.
+pub fn party_with(others: [Str]) -> Text { "nCleric 20\rWizard 18\r{others.join("\r")}\r\r" }
+
+// Cleric is up, and no turn has begun.
+pub const party = party_with(["Orc 12"])
 
 // Cleric's first turn has begun.
-pub const trio = "nCleric 20\rWizard 18\rOrc 12\r\r "
-
-// Cleric's first turn has begun.
-pub const five = "nCleric 20\rWizard 18\rOrc 12\rGoblin 8\rRogue 5\r\r "
+pub const first_turn = "{party} "
+pub const first_turn_of_five = "{party_with(["Orc 12", "Goblin 8", "Rogue 5"])} "
 
 // ## Playing
 

@@ -3,8 +3,8 @@ import random
 import unicode
 import ./catalog
 import ./harness {
-  Table, after, any_keys, ctrl_c, down, escape, five, gaps, home, one_of, page_down, page_up, party,
-  paste, select, some_beginnings, some_letters, trio, up,
+  Table, after, any_keys, ctrl_c, down, escape, first_turn, first_turn_of_five, gaps, home, one_of,
+  page_down, page_up, party, party_with, paste, select, some_beginnings, some_letters, up,
 }
 import ./model {
   Cast, Model, Referee, Spell, Step, description, drawn_steps, shared_duration, whole_fight,
@@ -186,13 +186,13 @@ test "a roster is added only if each line's one column of numbers is its last" (
 
 test "Space begins a turn, and then ends it" {
   var table = after(party)
-  expect table.screen.contains("Wizard is up, to open round 1")
+  expect table.screen.contains("Cleric is up, to open round 1")
   table.press(" ")
-  expect table.news() == ["Round 1", "Wizard's turn begins."]
-  expect table.screen.contains("▶ 18 Wizard")
+  expect table.news() == ["Round 1", "Cleric's turn begins."]
+  expect table.screen.contains("▶ 20 Cleric")
   table.press(" ")
-  expect table.news() == ["Wizard's turn ends."]
-  expect table.screen.contains("Round 1 · Orc is up") and table.screen.contains("▷ 12 Orc")
+  expect table.news() == ["Cleric's turn ends."]
+  expect table.screen.contains("Round 1 · Wizard is up") and table.screen.contains("▷ 18 Wizard")
 }
 
 test "a refusal is shown until the next key" {
@@ -204,27 +204,28 @@ test "a refusal is shown until the next key" {
 
 test "the log scrolls back, and returns to its end when there's news" {
   var table = after("{party}     [[")
-  expect table.screen.contains("Wizard joins at initiative 18.")
+  expect table.screen.contains("Cleric joins at initiative 20.")
   table.press("]]")
-  expect table.screen.contains("Cleric's turn begins.")
-    and not table.screen.contains("Wizard joins")
+  expect table.screen.contains("Orc's turn begins.") and not table.screen.contains("Cleric joins")
   table.press("[[ ")
-  expect table.screen.contains("Cleric's turn ends.")
+  expect table.screen.contains("Orc's turn ends.")
 }
 
 test "a few letters apply a spell, which is announced again as it ends" {
-  var table = after("{party} {down}arof\r\r\r")
-  expect table.news() == ["Wizard puts Ray of Frost on Orc, until the start of Wizard's next turn."]
+  var table = after("{first_turn}{down}arof\r\r\r")
+  expect table.news()
+    == ["Cleric puts Ray of Frost on Wizard, until the start of Cleric's next turn."]
   table.press("     ")
-  expect table.news() == ["Cleric's turn ends."]
+  expect table.news() == ["Orc's turn ends."]
   table.press(" ")
-  expect table.news() == ["Round 2", "Wizard's turn begins.", "Wizard's Ray of Frost on Orc ends."]
-  expect table.screen.contains("Wizard's Ray of Frost on Orc ends.")
+  expect table.news()
+    == ["Round 2", "Cleric's turn begins.", "Cleric's Ray of Frost on Wizard ends."]
+  expect table.screen.contains("Cleric's Ray of Frost on Wizard ends.")
 }
 
 test "the caster and the duration are picked by letters or by arrows" {
-  table = after("{party} astunned\r{each("cl", "{down}{down}")}\r{each("end cl", down)}\r")
-  expect table.effects() == ["Cleric's Stunned on Wizard until the end of Cleric's next turn"]
+  table = after("{first_turn}astunned\r{each("or", "{down}{down}")}\r{each("end or", down)}\r")
+  expect table.effects() == ["Orc's Stunned on Cleric until the end of Orc's next turn"]
 }
 
 test "a caster's name that's typed in full chooses that caster" {
@@ -234,21 +235,21 @@ test "a caster's name that's typed in full chooses that caster" {
 }
 
 test "typing goes back to the best match" {
-  expect after("{party}a{down}{down}bl\r").screen.contains("Who casts Blur on Wizard?")
+  expect after("{party}a{down}{down}bl\r").screen.contains("Who casts Blur on Cleric?")
 }
 
 test "a number is a duration in rounds, which count down" {
-  var table = after("{party} abless\r\r3\r")
-  expect table.effects() == ["Wizard's Bless on Wizard for 3 more rounds"]
+  var table = after("{first_turn}abless\r\r3\r")
+  expect table.effects() == ["Cleric's Bless on Cleric for 3 more rounds"]
   table.press("      ")
-  expect table.effects() == ["Wizard's Bless on Wizard for 2 more rounds"]
+  expect table.effects() == ["Cleric's Bless on Cleric for 2 more rounds"]
   table.press("      ")
-  expect table.effects() == ["Wizard's Bless on Wizard until the start of Wizard's next turn"]
+  expect table.effects() == ["Cleric's Bless on Cleric until the start of Cleric's next turn"]
 }
 
-// The wizard, in its first turn, is casting `spell` on Goblin 2, and has typed how long it lasts.
-fn asked_how_long(spell: Str, typed: Str) -> Table {
-  after("nWizard 18\rGoblin 12\rGoblin 12\r\r {down}{down}a{spell}\r\r{typed}")
+// Cleric, in its first turn, is casting `spell` on `target`, and has typed how long it lasts.
+fn asked_how_long(spell: Str, target: Str, typed: Str) -> Table {
+  after("{party_with(["{target} 12"])} {down}{down}a{spell}\r\r{typed}")
 }
 
 test "a typed count of rounds is the only offer, and the effect lasts just that long" {
@@ -262,50 +263,50 @@ test "a typed count of rounds is the only offer, and the effect lasts just that 
     (" For 2 ROUNDS ", "for 2 rounds", 12),
   )
 
-  var table = asked_how_long("stunned", typed)
+  var table = asked_how_long("stunned", "Goblin 2", typed)
   expect table.offers() == [wording]
   table.press("\r")
-  expect table.news() == ["Wizard puts Stunned on Goblin 2, {wording}."]
+  expect table.news() == ["Cleric puts Stunned on Goblin 2, {wording}."]
   table.press(" ".repeat(presses - 1))
   expect table.effects().size == 1
   table.press(" ")
   expect table.news()
-    == ["Round {presses / 6 + 1}", "Wizard's turn begins.", "Wizard's Stunned on Goblin 2 ends."]
+    == ["Round {presses / 6 + 1}", "Cleric's turn begins.", "Cleric's Stunned on Goblin 2 ends."]
 }
 
 test "a typed count isn't mistaken for the one that the spell suggests" {
-  expect asked_how_long("shield of faith", "").offers()[0] == "for 100 rounds"
-  expect asked_how_long("shield of faith", "1 r").offers() == ["for 1 round"]
-  expect asked_how_long("shield of faith", "10 rounds").offers() == ["for 10 rounds"]
-  expect asked_how_long("shield of faith", "100 rounds").offers() == ["for 100 rounds"]
+  expect asked_how_long("shield of faith", "Goblin 2", "").offers()[0] == "for 100 rounds"
+  expect asked_how_long("shield of faith", "Goblin 2", "1 r").offers() == ["for 1 round"]
+  expect asked_how_long("shield of faith", "Goblin 2", "10 rounds").offers() == ["for 10 rounds"]
+  expect asked_how_long("shield of faith", "Goblin 2", "100 rounds").offers() == ["for 100 rounds"]
 }
 
 test "a refused count, or a number of something else, offers nothing and leaves the question open" {
   typed = each("0 rounds", "-1 round", "99999999999999999999 rounds", "1 minute", "1 nd")
-  var table = asked_how_long("stunned", typed)
+  var table = asked_how_long("stunned", "Goblin 2", typed)
   expect table.offers().is_empty()
   table.press("\r")
   expect table.effects().is_empty() and table.screen.contains("How long does Stunned last?")
 }
 
 test "a duration is still found by a numbered name, by letters or by a bare number" {
-  expect asked_how_long("stunned", "end goblin 2").offers()
+  expect asked_how_long("stunned", "Goblin 2", "end goblin 2").offers()
     == ["until the end of Goblin 2's next turn"]
-  expect asked_how_long("stunned", "rounds").offers() == ["for 10 rounds"]
-  expect asked_how_long("stunned", "3").offers() == ["for 3 rounds"]
+  expect asked_how_long("stunned", "Goblin 2", "rounds").offers() == ["for 10 rounds"]
+  expect asked_how_long("stunned", "Goblin 2", "3").offers() == ["for 3 rounds"]
 }
 
 test "a count may have a plus or leading zeros, and be as large as a bare number" {
   unit = each("", " rounds")
-  expect asked_how_long("stunned", "+3{unit}").offers() == ["for 3 rounds"]
-  expect asked_how_long("stunned", "010{unit}").offers() == ["for 10 rounds"]
-  expect asked_how_long("stunned", "9223372036854775807{unit}").offers()
+  expect asked_how_long("stunned", "Goblin 2", "+3{unit}").offers() == ["for 3 rounds"]
+  expect asked_how_long("stunned", "Goblin 2", "010{unit}").offers() == ["for 10 rounds"]
+  expect asked_how_long("stunned", "Goblin 2", "9223372036854775807{unit}").offers()
     == ["for 9,223,372,036,854,775,807 rounds"]
 }
 
 test "text that's nearly a count offers no rounds" {
   typed = each("1 0 rounds", "1.0", "1,000", "- 1", "-+1", "fo 10", "rounds 10", "10 rounds s")
-  expect asked_how_long("shield of faith", typed).offers().is_empty()
+  expect asked_how_long("shield of faith", "Goblin 2", typed).offers().is_empty()
 }
 
 test "a refused count doesn't find a combatant with that number in its name" {
@@ -316,12 +317,9 @@ test "a refused count doesn't find a combatant with that number in its name" {
 
 const count_hint = "Type a number of rounds, as in 2 or 2 rounds."
 
-// The wizard, in its first turn, is casting Slow on Bandit 2, and is asked how long it lasts.
-const slowing_bandit = "nWizard 18\rBandit 15\rBandit 12\r\r {down}{down}aslow\r\r"
-
 test "a miswritten count offers nothing, and says how to write one" {
   typed = each("2 rnds", "2 rd", "2 turn", "2 t", "2 end", "for 2 turn", "0")
-  var table = after("{slowing_bandit}{typed}")
+  var table = asked_how_long("slow", "Bandit 2", typed)
   expect table.offers().is_empty() and table.screen.contains(count_hint)
   table.press("\r")
   expect table.effects().is_empty() and table.screen.contains("How long does Slow last?")
@@ -329,12 +327,12 @@ test "a miswritten count offers nothing, and says how to write one" {
 }
 
 test "the hint shows only while nothing is offered" {
-  expect after("{slowing_bandit}2r").offers() == ["for 2 rounds"]
-  expect after("{slowing_bandit}end bandit 2").offers()[0]
+  expect asked_how_long("slow", "Bandit 2", "2r").offers() == ["for 2 rounds"]
+  expect asked_how_long("slow", "Bandit 2", "end bandit 2").offers()[0]
     == "until the end of Bandit 2's next turn"
-  expect not after("{slowing_bandit}{each("2r", "end bandit 2", "", "for")}").screen
+  expect not asked_how_long("slow", "Bandit 2", each("2r", "end bandit 2", "", "for")).screen
     .contains(count_hint)
-  expect after("{slowing_bandit}{each("zzz", "bandit 3")}").screen.contains(count_hint)
+  expect asked_how_long("slow", "Bandit 2", each("zzz", "bandit 3")).screen.contains(count_hint)
 }
 
 test "a name that begins with for isn't the opening of a count" {
@@ -342,12 +340,9 @@ test "a name that begins with for isn't the opening of a count" {
   expect table.offers().has("until the end of Forester 2's next turn")
 }
 
-// Cleric, in its first turn, is casting Slow on Orc, and is asked how long it lasts.
-const slowing_orc = "{trio}{down}{down}aslow\r\r"
-
 test "a duration in words offers nothing, and says how to write a count" {
   typed = each("ten", "one", "six", "one turn", "hour", "end of this turn", "eot", "round 1")
-  var table = after("{slowing_orc}{typed}")
+  var table = asked_how_long("slow", "Orc", typed)
   expect table.offers().is_empty() and table.screen.contains(count_hint)
   table.press("\r")
   expect table.effects().is_empty() and table.screen.contains("How long does Slow last?")
@@ -363,28 +358,28 @@ test "a duration is found by the beginnings of its words, in any order and eithe
     ("2r", "for 2 rounds"),
   )
 
-  expect after("{slowing_orc}{typed}").offers() == [offer]
+  expect asked_how_long("slow", "Orc", typed).offers() == [offer]
 }
 
 test "a number in a name finds a duration only as the beginning of a word" {
-  asked = "nCleric 20\rBandit 15\rBandit 14\r\r {down}{down}aslow\r\r"
-  expect after("{asked}{each("r2", "rnd 2")}").offers().is_empty()
-  expect after("{asked}end ban 2").offers() == ["until the end of Bandit 2's next turn"]
+  expect asked_how_long("slow", "Bandit 2", each("r2", "rnd 2")).offers().is_empty()
+  expect asked_how_long("slow", "Bandit 2", "end ban 2").offers()
+    == ["until the end of Bandit 2's next turn"]
 }
 
 test "a name's word finds its turns in any case, even if it begins like a number" {
   (name, typed) = each(("Tenser", "ten"), ("Éowyn", "éo"), ("éowyn", "ÉO"))
-  expect after("nCleric 20\r{name} 12\r\r {down}aslow\r\r{typed}").offers().sorted()
+  expect asked_how_long("slow", name, typed).offers().sorted()
     == ["until the end of {name}'s next turn", "until the start of {name}'s next turn"]
 }
 
 test "in a duration's words, an accent counts and a hyphen doesn't begin a word" {
   (name, typed) = each(("Éowyn", "start e"), ("Half-Orc", "orc"))
-  expect after("nCleric 20\r{name} 12\r\r {down}aslow\r\r{typed}").offers().is_empty()
+  expect asked_how_long("slow", name, typed).offers().is_empty()
 }
 
 test "an effect is still found by any of its letters" {
-  expect after("{trio}arof").row().starts_with("Ray of Frost ")
+  expect after("{first_turn}arof").row().starts_with("Ray of Frost ")
 }
 
 test "a search offers just the durations whose words it begins, or else the hint" (seed: u64) {
@@ -432,7 +427,8 @@ test "a count offers its own number or nothing, however it's written" (
   opening = ["", "for", "FOR", "fOr"][choices[5] % 4]
   unit = ["rounds", "ROUNDS", "Rounds"][choices[6] % 3].first_bytes(choices[7] % 7)
   spell = ["stunned", "bless", "shield of faith"][choices[8] % 3]
-  var table = asked_how_long(spell, "{gap[0]}{opening}{gap[1]}{number}{gap[2]}{unit}{gap[3]}")
+  var table =
+    asked_how_long(spell, "Goblin 2", "{gap[0]}{opening}{gap[1]}{number}{gap[2]}{unit}{gap[3]}")
   expect table.offers().size == Int(number >= 1)
   table.press("\r")
   applied = table.app.fight.effects.values.map(effect => effect.lasts)
@@ -452,7 +448,7 @@ test "no letters around a number give the effect some other number of rounds" (
   }
 
   spell = ["stunned", "bless", "shield of faith"][choices[1] % 3]
-  table = asked_how_long(spell, "{typed}{down.repeat(choices[2] % 3)}\r")
+  table = asked_how_long(spell, "Goblin 2", "{typed}{down.repeat(choices[2] % 3)}\r")
   expect table.app.fight.effects.values.all(effect => {
     if effect.lasts is :rounds(rounds) { rounds == number } else { true }
   })
@@ -485,46 +481,47 @@ test "nothing is applied without a caster and a duration, or after Esc" {
 }
 
 test "an effect that's held past its time is announced once as that, and again as it ends" {
-  var table = after("{party} {down}avic\r\r\r  ")
+  var table = after("{first_turn}{down}avic\r\r\r  ")
   expect table.effects() == [
-    "Wizard's Vicious Mockery on Orc until the end of this turn, but at least until Wizard's next turn",
+    "Cleric's Vicious Mockery on Wizard until the end of this turn, "
+      + "but at least until Cleric's next turn",
   ]
   table.press(" ")
   expect table.news().last()
-    == "Time is up for Wizard's Vicious Mockery on Orc, but it's held until Wizard's turn."
+    == "Time is up for Cleric's Vicious Mockery on Wizard, but it's held until Cleric's turn."
   table.press(" ")
-  expect table.news() == ["Cleric's turn begins."]
+  expect table.news() == ["Orc's turn begins."]
   table.press("  ")
-  expect table.news().last() == "Wizard's Vicious Mockery on Orc ends."
+  expect table.news().last() == "Cleric's Vicious Mockery on Wizard ends."
 }
 
 test "of two copies of a spell, the one that will be held can be told from the other" {
-  // One copy is cast before the wizard's turn and one in it, so only the second will be held.
-  var table = after("{party}{down}agrasp\rwi\r\r {down}agrasp\r\r\r")
+  // One copy is cast before Cleric's turn and one in it, so only the second will be held.
+  var table = after("{party}{down}agrasp\rcl\r\r {down}agrasp\r\r\r")
   expect table.effects()[0] != table.effects()[1]
   table.press("  ")
-  expect table.effects() == ["Wizard's Shocking Grasp on Orc held until Wizard's turn"]
+  expect table.effects() == ["Cleric's Shocking Grasp on Wizard held until Cleric's turn"]
 }
 
 test "the order shows what's on everyone, and the side shows the selected one's effects in full" {
-  var table = after("{party} {down}arof\r\r\raprone\rcl\r\r")
-  expect table.screen.contains("12 Orc  Prone, Ray of Frost")
-  expect table.screen.contains("Prone from Cleric")
+  var table = after("{first_turn}{down}arof\r\r\raprone\ror\r\r")
+  expect table.screen.contains("18 Wizard  Prone, Ray of Frost")
+  expect table.screen.contains("Prone from Orc")
     and table.screen.contains("│until it's ended by hand")
   table.press(up)
-  expect table.screen.contains("│Ray of Frost on Orc")
-  expect table.screen.contains("│until the start of Wizard's next turn")
-  expect not table.screen.contains("Prone from Cleric")
+  expect table.screen.contains("│Ray of Frost on Wizard")
+  expect table.screen.contains("│until the start of Cleric's next turn")
+  expect not table.screen.contains("Prone from Orc")
 }
 
 test "d delays whoever is up, and s has the selected combatant step in" {
-  var table = after("{party} ashield\r\r\r     d")
-  expect table.news() == ["Round 2", "Wizard delays."]
-  expect table.screen.contains("18 Wizard  delaying  Shield")
+  var table = after("{first_turn}ashield\r\r\r     d")
+  expect table.news() == ["Round 2", "Cleric delays."]
+  expect table.screen.contains("20 Cleric  delaying  Shield")
   table.press("  {up}{up}s")
   expect table.news()
-    == ["Wizard steps in, and the delayed turn begins.", "Wizard's Shield on Wizard ends."]
-  expect table.names() == "Orc, Wizard, Cleric" and table.app.selected == 1
+    == ["Cleric steps in, and the delayed turn begins.", "Cleric's Shield on Cleric ends."]
+  expect table.names() == "Wizard, Cleric, Orc" and table.app.selected == 1
 }
 
 test "Space, d and s select whoever is then acting or up, and a refusal or undo doesn't" {
@@ -616,7 +613,7 @@ test "whoever is acting or up is in view after each turn, on any screen from 50 
 }
 
 test "Up and Down go back to the order when the turn selects somebody else" {
-  expect after("{party} \t {down}").selected_name() == "Cleric"
+  expect after("{first_turn}\t {down}").selected_name() == "Orc"
 }
 
 test "the walk-through in README.md runs as shown" {
@@ -633,52 +630,55 @@ test "the walk-through in README.md runs as shown" {
 
 test "< and > move the selected combatant, and the highlight goes with it" {
   var table = after("{party}>>")
-  expect table.names() == "Orc, Cleric, Wizard"
+  expect table.names() == "Wizard, Orc, Cleric"
   table.press("<")
-  expect table.names() == "Orc, Wizard, Cleric" and table.news() == ["Wizard moves up to place 2."]
+  expect table.names() == "Wizard, Cleric, Orc" and table.news() == ["Cleric moves up to place 2."]
 }
 
 test "a readied action is taken once, in another's turn, and ends nothing" {
-  var table = after("{party} ashield\r\r\rr  ")
-  expect table.screen.contains("18 Wizard  readied  Shield")
+  var table = after("{first_turn}ashield\r\r\rr  ")
+  expect table.screen.contains("20 Cleric  readied  Shield")
   table.press("{up}t")
-  expect table.news() == ["Wizard takes the readied action."] and table.effects().size == 1
-  expect table.screen.contains("Orc's turn")
+  expect table.news() == ["Cleric takes the readied action."] and table.effects().size == 1
+  expect table.screen.contains("Wizard's turn")
   table.press("t")
   expect table.screen.contains("Select a combatant who has readied an action.")
 }
 
 test "a readied action is lost when its owner's next turn begins" {
-  table = after("{party} r      ")
-  expect table.news() == ["Round 2", "Wizard's turn begins.", "Wizard's readied action is lost."]
-  expect not table.screen.contains("Wizard  readied")
+  table = after("{first_turn}r      ")
+  expect table.news() == ["Round 2", "Cleric's turn begins.", "Cleric's readied action is lost."]
+  expect not table.screen.contains("Cleric  readied")
 }
 
 test "a readied action outlasts a delay, since no turn has begun" {
-  delayed = "{party} r     d"
-  expect after(delayed).screen.contains("18 Wizard  delaying  readied")
+  delayed = "{first_turn}r     d"
+  expect after(delayed).screen.contains("20 Cleric  delaying  readied")
   expect after("{delayed}  {up}{up}s").news()
-    == ["Wizard steps in, and the delayed turn begins.", "Wizard's readied action is lost."]
+    == ["Cleric steps in, and the delayed turn begins.", "Cleric's readied action is lost."]
 
   var table = after("{delayed} {up}t")
-  expect table.news() == ["Wizard takes the readied action."]
+  expect table.news() == ["Cleric takes the readied action."]
   table.press(" {up}{up}s")
-  expect table.news() == ["Wizard steps in, and the delayed turn begins."]
+  expect table.news() == ["Cleric steps in, and the delayed turn begins."]
 }
 
 test "an action is readied only in a turn, and only once" {
   expect after("{party}r").screen.contains("Nobody's turn is under way.")
-  expect after("{party} rr").screen.contains("An action is already readied.")
+  expect after("{first_turn}rr").screen.contains("An action is already readied.")
 }
 
-// Wizard's Hex is on Orc, Orc's Prone is on Cleric, and Cleric's Bless is on Wizard.
-const tangle = "{party}abless\rcl\r\r{down}ahex\rwi\r\r{down}aprone\ror\r\r"
+// Cleric's Hex is on Wizard, Wizard's Prone is on Orc, and Orc's Bless is on Cleric.
+const tangle = "{party}abless\ror\r\r{down}ahex\rcl\r\r{down}aprone\rwi\r\r"
 
 test "removing a combatant ends and announces what it cast and what was on it" {
   table = after("{tangle}{up}x")
-  expect table.news()
-    == ["Orc leaves the encounter.", "Wizard's Hex on Orc ends.", "Orc's Prone on Cleric ends."]
-  expect table.effects() == ["Cleric's Bless on Wizard for 10 more rounds"]
+  expect table.news() == [
+    "Wizard leaves the encounter.",
+    "Cleric's Hex on Wizard ends.",
+    "Wizard's Prone on Orc ends.",
+  ]
+  expect table.effects() == ["Orc's Bless on Cleric for 10 more rounds"]
 }
 
 test "everyone can be removed" {
@@ -687,23 +687,23 @@ test "everyone can be removed" {
 }
 
 test "e ends one effect that the selected combatant bears or sustains" {
-  expect after("{tangle}e\r").news() == ["Prone is dismissed.", "Orc's Prone on Cleric ends."]
+  expect after("{tangle}e\r").news() == ["Prone is dismissed.", "Wizard's Prone on Orc ends."]
   table = after("{tangle}ebless\r")
-  expect table.news().last() == "Cleric's Bless on Wizard ends." and table.effects().size == 2
+  expect table.news().last() == "Orc's Bless on Cleric ends." and table.effects().size == 2
   expect after("{tangle}ehex\r").effects().size == 3
 }
 
 test "undo brings back a removed combatant with its effects" {
   table = after("{tangle}{up}xu")
-  expect table.names() == "Wizard, Orc, Cleric" and table.effects() == after(tangle).effects()
-  expect table.news() == ["Undone: Orc leaves the encounter."]
+  expect table.names() == "Cleric, Wizard, Orc" and table.effects() == after(tangle).effects()
+  expect table.news() == ["Undone: Wizard leaves the encounter."]
 }
 
 test "a turn that was begun too soon can be undone and delayed" {
-  var table = after("{party} ashield\r\r\r      d")
+  var table = after("{first_turn}ashield\r\r\r      d")
   expect table.effects().is_empty() and table.screen.contains("Undo that with u to delay it.")
   table.press("ud")
-  expect table.effects().size == 1 and table.news() == ["Round 2", "Wizard delays."]
+  expect table.effects().size == 1 and table.news() == ["Round 2", "Cleric delays."]
 }
 
 test "undo goes all the way back, and a refused key isn't a change" {
@@ -719,7 +719,7 @@ test "q asks before it throws an encounter away" {
 }
 
 test "Ctrl-C cancels the open question, and asks before it throws an encounter away" {
-  var table = after(trio)
+  var table = after(first_turn)
   table.mark(["Orc"])
   log = table.log()
   table.press("able{ctrl_c}")
@@ -730,18 +730,18 @@ test "Ctrl-C cancels the open question, and asks before it throws an encounter a
 }
 
 test "Ctrl-C and Esc leave the screen as Esc alone does, in any question" {
-  opening =
-    "{trio}abless\r\r\rm{each("nOgre 4", "nOgre\r", "able", "a\rwi", "a\r\r\t2", "e", "+", "-")}"
+  question = each("nOgre 4", "nOgre\r", "able", "a\rwi", "a\r\r\t2", "e", "+", "-")
+  opening = "{first_turn}abless\r\r\rm{question}"
   expect after("{opening}{ctrl_c}").screen == after("{opening}{escape}q").screen
   expect after("{opening}{ctrl_c}{escape}{down}").screen == after("{opening}{escape}{down}").screen
 }
 
 test "Ctrl-C quits at Quit?, and at once if there are no combatants" {
-  expect after("{each("", "nOrc", "nOrc 1\r\rx", "{trio}q", "{trio}{ctrl_c}")}{ctrl_c}").session
-    .has_quit()
+  opening = each("", "nOrc", "nOrc 1\r\rx", "{first_turn}q", "{first_turn}{ctrl_c}")
+  expect after("{opening}{ctrl_c}").session.has_quit()
 }
 
-// Wizard bears this many effects, named Mark 01 and so on, and is up to begin a turn.
+// Cleric bears this many effects, named Mark 01 and so on, and is up to begin a turn.
 fn marked(count: Int) -> Table {
   var table = after(party)
   for number in 1..=count { table.press("aMark {number.zero_pad(2)}\r\r\r") }
@@ -752,21 +752,21 @@ test "the log grows to show everything that just ended, and says so if it can't"
   var table = marked(10)
   table.press(" ")
   for number in 1..=10 {
-    expect table.screen.contains("Mark {number.zero_pad(2)} on Wizard ends.")
+    expect table.screen.contains("Mark {number.zero_pad(2)} on Cleric ends.")
   }
 
   table = marked(20)
   table.press(" ")
   expect table.screen.contains("22 new announcements. Press [ for the rest")
   table.press("[")
-  expect table.screen.contains("Mark 01 on Wizard ends.")
+  expect table.screen.contains("Mark 01 on Cleric ends.")
 }
 
 test "on a short screen, the log says that it can't show everything that just ended" {
   var table = marked(3)
   table.session.resize((80, 8))
   table.press("x")
-  expect not table.screen.contains("Mark 01 on Wizard ends.")
+  expect not table.screen.contains("Mark 01 on Cleric ends.")
   expect table.screen.contains("4 new announcements. Press [ for the rest")
 }
 
@@ -784,19 +784,19 @@ test "every ending is on the screen, or is found by pressing [ when the log says
   }
 
   for number in 1..=count {
-    expect seen.contains("Wizard's Mark {number.zero_pad(2)} on Wizard ends.")
+    expect seen.contains("Cleric's Mark {number.zero_pad(2)} on Cleric ends.")
   }
 }
 
 test "Tab goes to the side panel, which scrolls" {
   var table = marked(10)
-  expect not table.screen.contains("Mark 10 from Wizard")
+  expect not table.screen.contains("Mark 10 from Cleric")
   table.press("\t{down.repeat(10)}")
-  expect table.screen.contains("Mark 10 from Wizard") and table.app.selected == 0
+  expect table.screen.contains("Mark 10 from Cleric") and table.app.selected == 0
 }
 
 test "m marks and unmarks, Esc clears every mark, and neither is announced or undone" {
-  var table = after(five)
+  var table = after(first_turn_of_five)
   log = table.log()
   table.mark(["Rogue", "Cleric", "Orc", "Rogue"])
   expect table.starred() == ["Cleric", "Orc"] and table.screen.contains("▶ 20 *Cleric")
@@ -807,12 +807,12 @@ test "m marks and unmarks, Esc clears every mark, and neither is announced or un
 }
 
 test "Esc keeps the marks when it closes a question" {
-  table = after("{five}m{each("a", "a\r", "a\r\r", "e", "n", "q")}{escape}")
+  table = after("{first_turn_of_five}m{each("a", "a\r", "a\r\r", "e", "n", "q")}{escape}")
   expect table.app.dialog is none and table.starred() == ["Cleric"]
 }
 
 test "a mark follows its combatant, goes when it leaves, and doesn't come back by undo" {
-  var table = after(five)
+  var table = after(first_turn_of_five)
   table.mark(["Goblin", "Rogue"])
   table.press("< ")
   expect table.starred() == ["Rogue", "Goblin"]
@@ -832,7 +832,7 @@ const three_blessed: List<Text> = [
 ]
 
 test "a casting goes on just the marked, in one line, and one undo takes it back" {
-  var table = after(five)
+  var table = after(first_turn_of_five)
   table.mark(["Rogue", "Cleric", "Wizard"])
   table.select("Orc")
   table.press("a")
@@ -849,13 +849,13 @@ test "a casting goes on just the marked, in one line, and one undo takes it back
 
 test "one marked target goes by its name, and between turns the selected combatant casts" {
   var table = after("{party}{down}m{down}a")
-  expect table.screen.contains("Apply to Orc")
+  expect table.screen.contains("Apply to Wizard")
   expect table.hear("command\r\r\r")
-    == ["Cleric puts Command on Orc, until the end of Orc's next turn."]
+    == ["Orc puts Command on Wizard, until the end of Wizard's next turn."]
 }
 
 test "each effect of a casting is timed by its own target" {
-  var table = after(five)
+  var table = after(first_turn_of_five)
   table.mark(["Wizard", "Orc"])
   table.press("acommand")
   expect table.row() == "Command until the end of each target's next turn"
@@ -875,7 +875,7 @@ test "each effect of a casting is timed by its own target" {
 }
 
 fn after_bless() -> Table {
-  var table = after(five)
+  var table = after(first_turn_of_five)
   table.mark(["Cleric", "Wizard", "Rogue"])
   table.press("abless\r\r\r")
   table
@@ -927,7 +927,7 @@ test "c ends what the selected combatant is concentrating on, and nothing else" 
 }
 
 test "losing concentration ends even an effect that's held" {
-  var table = after("{five}{down}acommand\r\r\t\r   ")
+  var table = after("{first_turn_of_five}{down}acommand\r\r\t\r   ")
   expect table.effects() == ["Cleric's Command on Wizard held until Cleric's turn"]
   table.select("Cleric")
   expect table.hear("c")
@@ -956,7 +956,7 @@ test "an incapacitating casting names and ends each target's concentration" {
 }
 
 test "a casting doesn't end itself, and its incapacitated caster can still cast" {
-  var table = after(five)
+  var table = after(first_turn_of_five)
   table.mark(["Cleric", "Orc"])
   table.press("ahypnotic\r\r\r")
   hypnotized: List<Text> = [
@@ -980,7 +980,7 @@ test "a casting doesn't end itself, and its incapacitated caster can still cast"
 }
 
 test "a casting doesn't end the one that it joins, but with concentration off it joins nothing" {
-  var table = after("{five}{down}ahypnotic\r\r\r{up}ahypnotic\r\r")
+  var table = after("{first_turn_of_five}{down}ahypnotic\r\r\r{up}ahypnotic\r\r")
   expect table.forecast().is_empty()
   table.press("\r")
   expect table.titles().size == 2
@@ -1001,7 +1001,7 @@ test "a concentration that's lost for two reasons is named and announced once" {
 }
 
 test "the key help has the keys for marks and concentration" {
-  help = after(five).screen.replace("\u{a0}", " ")
+  help = after(first_turn_of_five).screen.replace("\u{a0}", " ")
   expect help.contains(each("m mark", "Esc clear marks", "c lose concentration"))
 }
 
@@ -1031,19 +1031,19 @@ test "the same spell joins a casting until its caster's next turn, and then repl
 }
 
 test "a name in another case joins too, even on the same target, and the first name is kept" {
-  var table = after("{five}aMoonbeam\r\r\t\raMOONBEAM\r\r\t\r")
+  var table = after("{first_turn_of_five}aMoonbeam\r\r\t\raMOONBEAM\r\r\t\r")
   expect table.titles() == ["Cleric's MOONBEAM on Cleric", "Cleric's Moonbeam on Cleric"]
   table.press("e\r")
   expect table.titles().size == 1 and table.screen.contains("Concentrating on Moonbeam")
 }
 
 test "Tab keeps what was typed and the highlight" {
-  expect after("{five}abless\r\r{each("end\t{down}", "end{down}\t")}").row()
-    == after("{five}abless\r\rend{down}").row()
+  expect after("{first_turn_of_five}abless\r\r{each("end\t{down}", "end{down}\t")}").row()
+    == after("{first_turn_of_five}abless\r\rend{down}").row()
 }
 
 // Cleric, in its first turn, has put Bless on Orc, who is selected.
-fn orc_blessed(rounds: Int) -> Table { after("{trio}{down}{down}abless\r\r{rounds}\r") }
+fn orc_blessed(rounds: Int) -> Table { after("{first_turn}{down}{down}abless\r\r{rounds}\r") }
 
 // Presses Space until the status line reads like this, and expects no effect to end before then.
 fn Table.play_until(edit self, status: Str) {
@@ -1075,7 +1075,7 @@ test "+ adds a round to an effect" {
 }
 
 test "- takes a round off one effect, and leaves the marks and the rest of its casting" {
-  var table = after("{trio}{down}m{down}mabless\r\r\r")
+  var table = after("{first_turn}{down}m{down}mabless\r\r\r")
   table.play_until("Round 2 · Cleric's turn")
   table.mark(["Wizard"])
   table.select("Orc")
@@ -1126,7 +1126,7 @@ test "a last round can't be taken off before the caster has begun a later turn" 
 
 test "only an effect that was given a number of rounds can be adjusted" {
   key = each("+", "-")
-  var table = after("{trio}{down}{down}aprone\r\r\rarof\r\r\r")
+  var table = after("{first_turn}{down}{down}aprone\r\r\rarof\r\r\r")
   expect table.hear(key).is_empty() and table.app.dialog is none
   expect table.screen.contains(nothing_to_adjust)
   table.press("abless\r\r\r")
@@ -1173,7 +1173,7 @@ test "lengthening is refused if the whole count wouldn't fit, even once some rou
 }
 
 test "the key help has the keys that adjust an effect, each beside its word at any width" {
-  var table = after(five)
+  var table = after(first_turn_of_five)
   table.session.resize((each(50..=100), 24))
   table.press("")
   help = table.screen.replace("\u{a0}", " ")
@@ -1216,7 +1216,7 @@ test "a whole name is found even if the search would miss it" {
 
 test "a row that's typed in full leads, even if another row's effect has that name" {
   row = "Cleric's Bless on Cleric"
-  expect after("{trio}a{row}\r\r5\rabless\r\r\re{row}").offered_titles()
+  expect after("{first_turn}a{row}\r\r5\rabless\r\r\re{row}").offered_titles()
     == [row, "Cleric's {row} on Cleric"]
 }
 
@@ -1264,7 +1264,7 @@ test "the rows with a whole name go first, and each group stays as the search ra
 }
 
 // Cleric has put Bless on Orc twice, the second time with concentration off.
-const blessed_twice = "{trio}{down}{down}abless\r\r\rabless\r\r\t\r"
+const blessed_twice = "{first_turn}{down}{down}abless\r\r\rabless\r\r\t\r"
 
 test "of two like effects, the row of the one that's concentrated on says so" {
   var table = after("{blessed_twice}{each("e", "+", "-")}")
