@@ -34,6 +34,13 @@ pub const party = party_with(["Orc 12"])
 pub const first_turn = "{party} "
 pub const first_turn_of_five = "{party_with(["Orc 12", "Goblin 8", "Rogue 5"])} "
 
+// The effects of Cleric's Bless on three of those five.
+pub const three_blessed: List<Text> = [
+  "Cleric's Bless on Cleric",
+  "Cleric's Bless on Rogue",
+  "Cleric's Bless on Wizard",
+]
+
 // ## Playing
 
 pub data Table { app: App, session: ui.Session, screen: Text = "", highlighted: Text = "" }
