@@ -1,8 +1,17 @@
-// These tests type into the view, with no terminal.
+// The main screen: its panels, its selection and its log.
 import random
 import ./harness {
   Table, after, any_keys, down, first_turn, first_turn_of_five, home, party, select, up,
 }
+
+// Cleric bears this many effects, named Jinx 01 and so on, and is up to begin a turn.
+fn jinxed(count: Int) -> Table {
+  var table = after(party)
+  for number in 1..=count { table.press("aJinx {number.zero_pad(2)}\r\r\r") }
+  table
+}
+
+// ## The status line and the key help
 
 test "an empty encounter says how to start" {
   expect after("").screen.contains("Press n to add combatants.")
@@ -15,14 +24,20 @@ test "a refusal is shown until the next key" {
   expect not table.screen.contains("Add a combatant first.")
 }
 
-test "the log scrolls back, and returns to its end when there's news" {
-  var table = after("{party}     [[")
-  expect table.screen.contains("Cleric joins at initiative 20.")
-  table.press("]]")
-  expect table.screen.contains("Orc's turn begins.") and not table.screen.contains("Cleric joins")
-  table.press("[[ ")
-  expect table.screen.contains("Orc's turn ends.")
+test "the key help has the keys for marks and concentration" {
+  help = after(first_turn_of_five).screen.replace("\u{a0}", " ")
+  expect help.contains(each("m mark", "Esc clear marks", "c lose concentration"))
 }
+
+test "the key help has the keys that adjust an effect, each beside its word at any width" {
+  var table = after(first_turn_of_five)
+  table.session.resize((each(50..=100), 24))
+  table.press("")
+  help = table.screen.replace("\u{a0}", " ")
+  expect help.contains("+ lengthen") and help.contains("- shorten")
+}
+
+// ## The order and the side panel
 
 test "the order shows what's on everyone, and the side shows the selected one's effects in full" {
   var table = after("{first_turn}{down}arof\r\r\raprone\ror\r\r")
@@ -34,6 +49,15 @@ test "the order shows what's on everyone, and the side shows the selected one's 
   expect table.screen.contains("│until the start of Cleric's next turn")
   expect not table.screen.contains("Prone from Orc")
 }
+
+test "Tab goes to the side panel, which scrolls" {
+  var table = jinxed(10)
+  expect not table.screen.contains("Jinx 10 from Cleric")
+  table.press("\t{down.repeat(10)}")
+  expect table.screen.contains("Jinx 10 from Cleric") and table.app.selected == 0
+}
+
+// ## The selection
 
 test "Space, d and s select whoever is then acting or up, and a refusal or undo doesn't" {
   var table = after("nWizard 18\rOrc 12\rGoblin 5\r\r{down}{down}")
@@ -50,6 +74,10 @@ test "Space, d and s select whoever is then acting or up, and a refusal or undo 
     table.press(keys)
     expect table.selected_name() == selected and table.screen.contains(shown)
   }
+}
+
+test "Up and Down go back to the order when the turn selects somebody else" {
+  expect after("{first_turn}\t {down}").selected_name() == "Orc"
 }
 
 // Expects the order to show this name by its turn mark, and the side panel to have it as its title.
@@ -123,42 +151,42 @@ test "whoever is acting or up is in view after each turn, on any screen from 50 
   }
 }
 
-test "Up and Down go back to the order when the turn selects somebody else" {
-  expect after("{first_turn}\t {down}").selected_name() == "Orc"
-}
+// ## The log
 
-// Cleric bears this many effects, named Mark 01 and so on, and is up to begin a turn.
-fn marked(count: Int) -> Table {
-  var table = after(party)
-  for number in 1..=count { table.press("aMark {number.zero_pad(2)}\r\r\r") }
-  table
+test "the log scrolls back, and returns to its end when there's news" {
+  var table = after("{party}     [[")
+  expect table.screen.contains("Cleric joins at initiative 20.")
+  table.press("]]")
+  expect table.screen.contains("Orc's turn begins.") and not table.screen.contains("Cleric joins")
+  table.press("[[ ")
+  expect table.screen.contains("Orc's turn ends.")
 }
 
 test "the log grows to show everything that just ended, and says so if it can't" {
-  var table = marked(10)
+  var table = jinxed(10)
   table.press(" ")
   for number in 1..=10 {
-    expect table.screen.contains("Mark {number.zero_pad(2)} on Cleric ends.")
+    expect table.screen.contains("Jinx {number.zero_pad(2)} on Cleric ends.")
   }
 
-  table = marked(20)
+  table = jinxed(20)
   table.press(" ")
   expect table.screen.contains("22 new announcements. Press [ for the rest")
   table.press("[")
-  expect table.screen.contains("Mark 01 on Cleric ends.")
+  expect table.screen.contains("Jinx 01 on Cleric ends.")
 }
 
 test "on a short screen, the log says that it can't show everything that just ended" {
-  var table = marked(3)
+  var table = jinxed(3)
   table.session.resize((80, 8))
   table.press("x")
-  expect not table.screen.contains("Mark 01 on Cleric ends.")
+  expect not table.screen.contains("Jinx 01 on Cleric ends.")
   expect table.screen.contains("4 new announcements. Press [ for the rest")
 }
 
 test "every ending is on the screen, or is found by pressing [ when the log says to" {
   count = each(1, 3, 6, 14)
-  var table = marked(count)
+  var table = jinxed(count)
   table.session.resize((each(50, 80), each(7..=24)))
   table.press(" ")
   var seen = copy table.screen
@@ -170,29 +198,11 @@ test "every ending is on the screen, or is found by pressing [ when the log says
   }
 
   for number in 1..=count {
-    expect seen.contains("Cleric's Mark {number.zero_pad(2)} on Cleric ends.")
+    expect seen.contains("Cleric's Jinx {number.zero_pad(2)} on Cleric ends.")
   }
 }
 
-test "Tab goes to the side panel, which scrolls" {
-  var table = marked(10)
-  expect not table.screen.contains("Mark 10 from Cleric")
-  table.press("\t{down.repeat(10)}")
-  expect table.screen.contains("Mark 10 from Cleric") and table.app.selected == 0
-}
-
-test "the key help has the keys for marks and concentration" {
-  help = after(first_turn_of_five).screen.replace("\u{a0}", " ")
-  expect help.contains(each("m mark", "Esc clear marks", "c lose concentration"))
-}
-
-test "the key help has the keys that adjust an effect, each beside its word at any width" {
-  var table = after(first_turn_of_five)
-  table.session.resize((each(50..=100), 24))
-  table.press("")
-  help = table.screen.replace("\u{a0}", " ")
-  expect help.contains("+ lengthen") and help.contains("- shorten")
-}
+// ## Random keys
 
 test "no keys break the screen, at any size" (choices: List<u8>, columns: u8, rows: u8) {
   var table = after(party)
