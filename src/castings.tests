@@ -74,6 +74,7 @@ test "a mark follows its combatant, goes when it leaves, and doesn't come back b
   table.select("Goblin")
   table.press("xu")
   expect table.starred() == ["Rogue"] and table.names().contains("Goblin")
+  expect table.hear(escape).is_empty() and table.starred().is_empty()
 }
 
 test "a newcomer doesn't inherit the mark of one whose joining was undone" {

@@ -1,5 +1,5 @@
 // Gaining, keeping and losing concentration, and where the screen shows it.
-import ./harness { Table, after, down, escape, first_turn, first_turn_of_five, three_blessed, up }
+import ./harness { Table, after, down, first_turn, first_turn_of_five, three_blessed, up }
 
 fn after_bless() -> Table {
   var table = after(first_turn_of_five)
@@ -96,14 +96,6 @@ test "a casting doesn't end itself, and its incapacitated caster can still cast"
   table.select("Goblin")
   expect table.hear("abane\r\r\r")[2..].sorted() == endings(hypnotized)
   expect table.titles() == ["Cleric's Bane on Goblin", "Cleric's Haste on Rogue"]
-
-  table.mark(["Goblin", "Rogue"])
-  table.press("< ")
-  expect table.starred() == ["Rogue", "Goblin"]
-  table.select("Goblin")
-  table.press("xu")
-  expect table.starred() == ["Rogue"]
-  expect table.hear(escape).is_empty() and table.starred().is_empty()
 }
 
 test "a casting doesn't end the one that it joins, but with concentration off it joins nothing" {

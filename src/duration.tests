@@ -12,6 +12,16 @@ fn asked_how_long(spell: Str, target: Str, typed: Str) -> Table {
   after("{party_with(["{target} 12"])} {down}{down}a{spell}\r\r{typed}")
 }
 
+// Expects the hint in place of any row, and that Enter applies nothing and leaves the question
+// open.
+fn expect_refused(spell: Str, target: Str, typed: Str) {
+  var table = asked_how_long(spell, target, typed)
+  expect table.offers().is_empty() and table.screen.contains(count_hint)
+  table.press("\r")
+  expect table.effects().is_empty() and table.screen.contains("How long does {spell} last?")
+  expect table.screen.contains(count_hint)
+}
+
 // ## Counts
 
 test "a number is a duration in rounds, which count down" {
@@ -84,10 +94,7 @@ test "a count offers its own number or nothing, however it's written" (
 
 test "a refused count, or a number of something else, offers nothing and leaves the question open" {
   typed = each("0 rounds", "-1 round", "99999999999999999999 rounds", "1 minute", "1 nd")
-  var table = asked_how_long("stunned", "Goblin 2", typed)
-  expect table.offers().is_empty()
-  table.press("\r")
-  expect table.effects().is_empty() and table.screen.contains("How long does Stunned last?")
+  expect_refused("Stunned", "Goblin 2", typed)
 }
 
 test "text that's nearly a count offers no rounds" {
@@ -103,11 +110,7 @@ test "a refused count doesn't find a combatant with that number in its name" {
 
 test "a miswritten count offers nothing, and says how to write one" {
   typed = each("2 rnds", "2 rd", "2 turn", "2 t", "2 end", "for 2 turn", "0")
-  var table = asked_how_long("slow", "Bandit 2", typed)
-  expect table.offers().is_empty() and table.screen.contains(count_hint)
-  table.press("\r")
-  expect table.effects().is_empty() and table.screen.contains("How long does Slow last?")
-  expect table.screen.contains(count_hint)
+  expect_refused("Slow", "Bandit 2", typed)
 }
 
 // Some of these, such as "fo 1 r", begin the words of "for 10 rounds".
@@ -175,10 +178,7 @@ test "a name that begins with for isn't the opening of a count" {
 
 test "a duration in words offers nothing, and says how to write a count" {
   typed = each("ten", "one", "six", "one turn", "hour", "end of this turn", "eot", "round 1")
-  var table = asked_how_long("slow", "Orc", typed)
-  expect table.offers().is_empty() and table.screen.contains(count_hint)
-  table.press("\r")
-  expect table.effects().is_empty() and table.screen.contains("How long does Slow last?")
+  expect_refused("Slow", "Orc", typed)
 }
 
 test "a duration is found by the beginnings of its words, in any order and either case" {
