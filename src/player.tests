@@ -19,7 +19,10 @@ fn Table.cast(
   edit rng: random.Rng,
 ) {
   spell = casting[0]
-  @press("a{if spell.name is "Hold" | "hold" { spell.name } else { spell.name[..3] }}")
+
+  // "Hold" isn't in the catalog, so it's only offered once all of it has been typed.
+  is_unknown = spell.name is "Hold" | "hold"
+  @press("a{if is_unknown { spell.name } else { spell.name[..3] }}")
   @choose_where(row => ["until", "for"].any(word => row.starts_with("{spell.name} {word} ")))
   expect @row() == suggested_caster
   @choose(some_letters(spell.caster, edit rng), spell.caster)
@@ -79,6 +82,28 @@ fn changed_spell(model: Model, before: Encounter, after: Encounter) -> Int? {
   model.spells.find_where(spell => spell.description() == changed) else panic("the model has it")
 }
 
+// Rows that read the same can differ in the duration that they were given, and the player may have
+// taken either. This puts the one that was taken where the model's step will look for it.
+fn Referee.allow_for_twins(edit self, step: Step, before: Encounter, after: Encounter) {
+  wanted = match step {
+    :dismiss(at) => Int(at)
+    :adjust(choice, _) => @model.to_adjust(choice)
+    else => return
+  }
+
+  row = spell_row(@model.spells[wanted])
+  refused = @model.spells.find_where(spell => {
+    step is :adjust(_, adjustment)
+      and spell_row(spell) == row
+      and spell.lasts is :rounds(_)
+      and spell.adjusted(adjustment) is none
+  })
+
+  taken = changed_spell(@model, before, after) else refused else panic("an effect has changed")
+  expect spell_row(@model.spells[taken]) == row
+  @model.spells.swap(wanted, taken)
+}
+
 // The rows of the log's panel, joined so that a line that wraps reads as one.
 fn Table.shown_log(self) -> Text {
   rows = @screen.lines()
@@ -98,27 +123,7 @@ fn play_by_keys(chosen: [Step], seed: u64) {
     name = "{kinds[number % kinds.size]} {number}"
     before = table.app.fight
     table.take_step(step, name, model, edit rng)
-
-    // Rows that read the same can differ in the duration that they were given, and the player may
-    // have taken either.
-    if step is :dismiss(at) {
-      twin = changed_spell(model, before, table.app.fight) else panic("an effect has ended")
-      expect spell_row(model.spells[twin]) == spell_row(model.spells[at])
-      referee.model.spells.swap(at, twin)
-    } else if step is :adjust(choice, adjustment) {
-      at = model.to_adjust(choice)
-      row = spell_row(model.spells[at])
-      refused = model.spells.find_where(spell => {
-        spell_row(spell) == row and spell.lasts is :rounds(_) and spell.adjusted(adjustment) is none
-      })
-
-      twin = changed_spell(model, before, table.app.fight)
-        else refused
-        else panic("an effect has changed")
-      expect spell_row(model.spells[twin]) == row
-      referee.model.spells.swap(at, twin)
-    }
-
+    referee.allow_for_twins(step, before, table.app.fight)
     referee.follow(step, name, table.app)
     expect table.app.dialog is none
 
