@@ -151,6 +151,16 @@ test "e ends one effect that the selected combatant bears or sustains" {
   expect after("{tangle}ehex\r").effects().size == 3
 }
 
+test "with no effects, e opens an empty list that only Esc closes" {
+  var table = after(first_turn)
+  for keys in ["e", "\r"] {
+    expect table.hear(keys).is_empty() and table.offers().is_empty()
+    expect table.screen.contains("End an effect on or from Cleric")
+  }
+
+  expect table.hear(escape).is_empty() and table.app.dialog is none
+}
+
 test "undo brings back a removed combatant with its effects" {
   table = after("{tangle}{up}xu")
   expect table.names() == "Cleric, Wizard, Orc" and table.effects() == after(tangle).effects()

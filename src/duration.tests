@@ -22,6 +22,20 @@ fn expect_refused(spell: Str, target: Str, typed: Str) {
   expect table.screen.contains(count_hint)
 }
 
+// ## Nothing typed
+
+test "the suggested duration is first, and two that read the same are offered once" {
+  expect after("{first_turn}acommand\r\r").offers() == [
+    "until the end of Cleric's next turn",
+    "until the start of Cleric's next turn",
+    "for 10 rounds",
+    "until it's ended by hand",
+  ]
+
+  offers = after("{first_turn}afly\r\r").offers()
+  expect offers.size == 5 and offers[0] == "for 100 rounds"
+}
+
 // ## Counts
 
 test "a number is a duration in rounds, which count down" {
@@ -160,6 +174,13 @@ test "a duration is still found by a numbered name, by letters or by a bare numb
     == ["until the end of Goblin 2's next turn"]
   expect asked_how_long("stunned", "Goblin 2", "rounds").offers() == ["for 10 rounds"]
   expect asked_how_long("stunned", "Goblin 2", "3").offers() == ["for 3 rounds"]
+}
+
+test "a word finds every duration in rounds, but with a number after it finds none" {
+  flying = "{first_turn}afly\r\r"
+  expect after("{flying}{each("rounds", "for")}").offers() == ["for 10 rounds", "for 100 rounds"]
+  table = after("{flying}rounds 100")
+  expect table.offers().is_empty() and table.screen.contains(count_hint)
 }
 
 test "the hint shows only while nothing is offered" {

@@ -1,7 +1,7 @@
 // Adding combatants at n, by typing a line or pasting a roster.
 import random
 import unicode
-import ./harness { after, escape, one_of, party, paste }
+import ./harness { after, escape, first_turn, one_of, party, paste }
 
 test "combatants are typed one after another, until an empty line or Esc" {
   table = after("nOrc 7\r  Dire Wolf  12 \rZombie -2\r{each("\r", escape)}")
@@ -53,6 +53,16 @@ test "a roster with a number before a line's last column adds nobody" {
     == "\"Goblin 12 7\" has a number before its last column, so nobody was added."
   table.press(paste("Goblin 2\t12\t\nHill\tGiant\t\t9"))
   expect table.roster() == ["12 Goblin 2", "9 Hill Giant"]
+}
+
+test "a refused roster and then a good one leave the turn and the typing as they were" {
+  var table = after("{first_turn}nOgr{paste("1\tAria\t21\n2\tBorin\t17")}")
+  expect table.app.warning
+    == "\"1 Aria 21\" has a number before its last column, so nobody was added."
+  table.press(paste("Aria\t+21\nORC\t012"))
+  expect table.roster() == ["21 Aria", "20 Cleric", "18 Wizard", "12 Orc", "12 ORC 2"]
+  expect table.screen.contains("Round 1 · Cleric's turn")
+  expect table.app.warning.is_empty() and table.app.typed == "Ogr"
 }
 
 test "a single line with a third column is read as it's shown" {

@@ -202,6 +202,35 @@ test "every ending is on the screen, or is found by pressing [ when the log says
   }
 }
 
+// ## The mouse
+
+// The column and the row where this text first shows, as a terminal reports them.
+fn Table.cell_of(self, text: Str) -> Text {
+  lines = @screen.lines()
+  row = lines.find_where(line => line.contains(text)) else panic("{text} is on the screen")
+  "{lines[row].cut_text(text).0.char_count() + 1};{row + 1}"
+}
+
+fn Table.click(edit self, text: Str) {
+  cell = @cell_of(text)
+  @press("\x1b[<0;{cell}M\x1b[<0;{cell}m")
+}
+
+fn Table.wheel_up_over(edit self, text: Str) { @press("\x1b[<64;{@cell_of(text)}M") }
+
+test "a click selects a combatant or highlights a row, and the wheel scrolls the log" {
+  var table = after(first_turn)
+  table.click("12 Orc")
+  expect table.selected_name() == "Orc" and table.screen.contains("Round 1 · Cleric's turn")
+  table.press("a")
+  table.click("Bless")
+  expect table.screen.contains("Apply to Orc")
+  expect table.hear("\r\r\r") == ["Cleric puts Bless on Orc, for 10 rounds."]
+  expect not table.screen.contains("Cleric joins")
+  table.wheel_up_over("Cleric puts Bless")
+  expect table.screen.contains("Cleric joins at initiative 20.")
+}
+
 // ## Random keys
 
 test "no keys break the screen, at any size" (choices: List<u8>, columns: u8, rows: u8) {
