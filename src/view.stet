@@ -7,6 +7,7 @@ import ./dialogs
 import ./effect { Effect }
 import ./encounter { Combatant, Encounter }
 import ./news
+import ./widgets
 
 const dim = Style { dim: true }
 const effect_style = Style { color: :yellow }
@@ -76,7 +77,7 @@ fn handle_keys(edit app: App) {
 
 fn key_help(app: App) {
   advance = if app.fight.acting is none { "begin turn" } else { "end turn" }
-  ui.styled_text(dialogs.hints([
+  ui.styled_text(widgets.hints([
     ("Space", advance),
     ("a", "apply"),
     ("m", "mark"),
@@ -99,7 +100,7 @@ fn key_help(app: App) {
 }
 
 fn status_line(app: App) {
-  if not app.warning.is_empty() and app.dialog is none { return dialogs.warning(app) }
+  if not app.warning.is_empty() and app.dialog is none { return widgets.warning(app) }
   ui.label(" {status(app.fight)}", style: Style { bold: true })
 }
 
