@@ -4,6 +4,7 @@ import unicode
 import ./effect { Adjustment, Casting, Effect }
 import ./encounter { Combatant, Direction, Encounter, Refusal }
 import ./news { Announcement }
+import ./roster
 
 // The question that's on the screen. A casting's caster, duration and concentration are
 // suggestions until they're chosen.
@@ -312,7 +313,7 @@ pub fn App.remove(edit self, id: Id<Combatant>) {
 // until an empty line closes it.
 pub fn App.add_typed(edit self) {
   if unicode.trim(@typed).is_empty() { return @close_dialog() }
-  (name, initiative) = parse_combatant(@typed)
+  (name, initiative) = roster.parse_line(@typed)
     else return @warning.add("Type a name and then a whole number, as in Goblin 12.")
 
   @add(name, initiative)
@@ -327,17 +328,6 @@ pub fn App.add(edit self, name: Str, initiative: Int) {
     newcomer = fight.add(unused_name(fight, name), initiative)
     "{fight.name_of(newcomer)} joins at initiative {initiative}."
   })
-}
-
-// In a combatant's line, a tab or a no-break space of any width counts as a space.
-pub fn with_plain_spaces(line: Str) -> Text {
-  unicode.split_where(line, c => c is '\t' | '\u{a0}' | '\u{2007}' | '\u{202f}').join(" ")
-}
-
-pub fn parse_combatant(line: Str) -> (Text, Int)? {
-  spaced = with_plain_spaces(line)
-  (name, number) = unicode.trim(spaced).cut_last(' ')
-  ("{unicode.trim(name)}", try (try number).to_int())
 }
 
 // A name that's taken gets a number, so that an announcement can only mean one combatant.

@@ -2,16 +2,16 @@
 import idmap { Id }
 import unicode
 import extra/term_ui as ui
-import ./app { App, parse_combatant, with_plain_spaces }
+import ./app { App }
 import ./catalog
 import ./effect { Adjustment, Casting, Effect, Lasts, Rounds }
 import ./encounter { Combatant, Encounter }
 import ./news
 import ./picker { Choice, Stakes, pick }
+import ./roster
 import ./widgets { hints, warning }
 
 const count_hint = "Type a number of rounds, as in 2 or 2 rounds."
-const line_endings = ascii_set("\r\n")
 
 const common_durations: List<Lasts> = [
   :until_start(:caster),
@@ -39,8 +39,7 @@ fn add_combatants(edit app: App) {
   // The input would join a paste's lines into one, so it only gets those that have a single line.
   ui.intercept_keys(event => {
     :paste(text) = event else return false
-    lines = text.split_in(line_endings).filter(line => not unicode.trim(line).is_empty())
-    if lines.size < 2 { return false }
+    lines = roster.lines_of(text) else return false
     add_roster(edit app, lines)
     true
   })
@@ -58,7 +57,9 @@ fn add_combatants(edit app: App) {
 
 fn add_roster(edit app: App, lines: [Str]) {
   // It adds a combatant for each line, each as a change of its own, or else it changes nothing.
-  claim if lines.all(line => parse_combatant(line) is not none and not has_early_number(line)) {
+  claim if lines.all(
+    line => roster.parse_line(line) is not none and not roster.has_early_number(line)
+  ) {
     app.fight.order.size == old app.fight.order.size + lines.size
       and app.history.size == old app.history.size + lines.size
   } else {
@@ -67,33 +68,8 @@ fn add_roster(edit app: App, lines: [Str]) {
 
   claim app.typed == old app.typed and app.dialog == old app.dialog
 
-  var newcomers = List<(Text, Int)>()
-  for line in lines {
-    newcomer = parse_combatant(line)
-      else return app.warning.add(roster_warning(line, "isn't a name and a whole number"))
-    if has_early_number(line) {
-      return app.warning.add(roster_warning(line, "has a number before its last column"))
-    }
-
-    newcomers.push(newcomer)
-  }
-
+  newcomers = roster.parse(lines) catch bad_line { return app.warning.add(bad_line.warning()) }
   for (name, initiative) in newcomers { app.add(name, initiative) }
-}
-
-fn roster_warning(line: Str, fault: Str) -> Text {
-  "\"{with_plain_spaces(unicode.trim(line))}\" {fault}, so nobody was added."
-}
-
-// Whether a column before the last is a whole number, of any size. Blank columns don't count.
-fn has_early_number(line: Str) -> Bool {
-  columns = unicode.trim(line).split('\t').list()
-  columns[..columns.size - 1].any(column => is_whole_number(unicode.trim(column)))
-}
-
-fn is_whole_number(text: Str) -> Bool {
-  digits = text.strip_prefix("+") else text.strip_prefix("-") else text
-  not digits.is_empty() and digits.bytes.all(c => c.is_digit())
 }
 
 fn confirm_quit(edit app: App) {

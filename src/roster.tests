@@ -1,6 +1,5 @@
 // Adding combatants at n, by typing a line or pasting a roster.
 import random
-import unicode
 import ./harness { after, escape, first_turn, one_of, party, paste }
 
 test "combatants are typed one after another, until an empty line or Esc" {
@@ -113,8 +112,8 @@ test "a pasted roster does what entering each line would, or else nothing" (seed
       name = one_of(["Orc", "orc", "Orc 2", " Dire Wolf "], edit rng)
       line = "{name} {rng.below(25) - 3}{one_of(["", " "], edit rng)}"
       spaced = respaced(line, edit rng)
-      has_early_number = name == "Orc 2" and spaced.starts_with("Orc\t2\t")
-      if has_early_number and first_bad is none { first_bad = line.trim() }
+      is_number_early = name == "Orc 2" and spaced.starts_with("Orc\t2\t")
+      if is_number_early and first_bad is none { first_bad = line.trim() }
       lines.push(line)
       copied.push(spaced)
     }
