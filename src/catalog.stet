@@ -1,7 +1,7 @@
-// The conditions and spells that the tracker knows, and finding things by a few letters.
+// The conditions and spells that the tracker knows.
 import unicode
-import extra/fuzzy
 import ./effect { Lasts }
+import ./search
 
 // The defaults are also the rules of an effect that the tracker doesn't know.
 pub type Entry {
@@ -92,28 +92,10 @@ pub fn suggests_concentration(name: Str) -> Bool {
   concentration_spells.has(unicode.name_key(name))
 }
 
-// Whether these differ only in case, or in the spaces around them.
-pub spec fn is_same_name(a: Str, b: Str) -> Bool { unicode.name_key(a) == unicode.name_key(b) }
-
-// Returns the positions of the names that match, the best first. Case never matters.
-pub fn matches(typed: Str, names: [Text]) -> List<Size> {
-  // A name that's typed in full comes first, whatever the others are.
-  claim if names.any(name => is_same_name(name, typed)) {
-    result.first() is some(at) and is_same_name(names[at], typed)
-  }
-
-  ranked = fuzzy.query(unicode.lower(typed)).best_match_indexes(names, names.size)
-  key = unicode.name_key(typed)
-  whole = names.find_where(name => unicode.name_key(name) == key) else return ranked
-  var found = ranked.filter(at => at != whole)
-  found.insert(0, whole)
-  found
-}
-
 // What was typed comes last, as an effect of that name, so that any game's effects can be used.
-pub fn effects_matching(typed: Str) -> List<Entry> {
+pub fn entries_matching(typed: Str) -> List<Entry> {
   name = unicode.trim(typed)
-  var found = matches(name, entries.map(entry => entry.name)).map(at => entries[at])
+  var found = search.matches(name, entries.map(entry => entry.name)).map(at => entries[at])
   is_known = found.any(entry => unicode.name_key(entry.name) == unicode.name_key(name))
   if not name.is_empty() and not is_known { found.push(Entry { name }) }
   found

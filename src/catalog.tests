@@ -1,7 +1,7 @@
 // The lists here are written out apart from the catalog, so that a slip in either one shows.
 import ./harness { after, down, first_turn }
 
-fn names_matching(typed: Str) -> List<Text> { effects_matching(typed).map(entry => entry.name) }
+fn names_matching(typed: Str) -> List<Text> { entries_matching(typed).map(entry => entry.name) }
 
 test "a few letters find a condition or a spell, in either case" {
   expect names_matching("rof")[0] == "Ray of Frost"
@@ -11,16 +11,7 @@ test "a few letters find a condition or a spell, in either case" {
 }
 
 test "every entry is the first match for its own name" {
-  for entry in entries { expect effects_matching(entry.name)[0] == entry }
-}
-
-test "a whole name goes first, and the others stay as the search ranks them" {
-  names: List<Text> = ["Orc Chief 2", "Wizard", "Orc Chief", "Orcish Chieftain", "Chief Orc"]
-
-  // Two spaces give the same words to the search, but aren't anyone's whole name.
-  others = matches("chief  orc", names).filter(at => at != 4)
-  expect others.size == 3
-  expect matches(each("Chief Orc", " cHIEF oRC  "), names) == [4] + others
+  for entry in entries { expect entries_matching(entry.name)[0] == entry }
 }
 
 test "a name that isn't in the catalog is offered as it was typed, and a known one only once" {

@@ -9,6 +9,7 @@ import ./encounter { Combatant, Encounter }
 import ./news
 import ./picker { Choice, Stakes, pick }
 import ./roster
+import ./search
 import ./widgets { hints, warning }
 
 const count_hint = "Type a number of rounds, as in 2 or 2 rounds."
@@ -100,7 +101,7 @@ fn choose_effect(edit app: App, selected: Id<Combatant>) {
   }
 
   targets = app.targets(selected)
-  entries = catalog.effects_matching(app.typed)
+  entries = catalog.entries_matching(app.typed)
   choices = entries.map(entry => Choice {
     name: entry.name,
     detail: news.suggested_duration(entry.lasts, targets.size),
@@ -130,8 +131,8 @@ fn choose_caster(edit app: App, draft: Casting) {
   // A combatant whose whole name was typed is offered first.
   claim before pick(_, _, _, rows) {
     every id in (old app.fight).order {
-      if catalog.is_same_name((old app.fight).name_of(id), old app.typed) {
-        rows.first() is some(row) and catalog.is_same_name(row.name, old app.typed)
+      if search.is_same_name((old app.fight).name_of(id), old app.typed) {
+        rows.first() is some(row) and search.is_same_name(row.name, old app.typed)
       }
     }
   }
@@ -139,7 +140,7 @@ fn choose_caster(edit app: App, draft: Casting) {
   var casters = app.fight.order.filter(id => id != draft.caster)
   casters.insert(0, draft.caster)
   names = casters.map(id => "{app.fight.name_of(id)}")
-  found = catalog.matches(app.typed, names)
+  found = search.matches(app.typed, names)
   choices = found.map(at => Choice { name: names[at] })
   title = "Who casts {draft.name} on {targets_in_title(app, draft.targets)}?"
   at = pick(edit app, title, "a few letters of a name", choices) else return
@@ -251,7 +252,7 @@ fn durations_matching(app: App, draft: Casting) -> List<Lasts> {
   }
 
   // The search ranks them, but alone it would find "ten" in "until the end of Orc's next turn".
-  found = catalog.matches(app.typed, wordings)
+  found = search.matches(app.typed, wordings)
     .map(at => distinct[at])
     .filter(lasts => begins_words(app.typed, wording(app, draft, lasts)))
 
@@ -339,7 +340,7 @@ fn pick_active_effect(edit app: App, title: Str, ids: [Id<Effect>]) -> Id<Effect
   claim before pick(_, _, _, rows) {
     if ids.any(id => has_name(old app.fight, id, old app.typed)) {
       rows.first() is some(row)
-        and (catalog.is_same_name(row.name, old app.typed) or any id in ids {
+        and (search.is_same_name(row.name, old app.typed) or any id in ids {
           has_name(old app.fight, id, old app.typed)
             and row.name == news.title(old app.fight, (old app.fight).effects.at(id))
         })
@@ -347,7 +348,8 @@ fn pick_active_effect(edit app: App, title: Str, ids: [Id<Effect>]) -> Id<Effect
   }
 
   titles = ids.map(id => news.title(app.fight, app.fight.effects.at(id)))
-  found = effects_matching(app, ids, titles)
+  names = List.filled_by(ids.size, at => whole_names(app.fight, ids[at], titles[at]))
+  found = search.matches(app.typed, titles, names)
   choices = found.map(at => Choice {
     name: titles[at],
     detail: effect_detail(app.fight, app.fight.effects.at(ids[at])),
@@ -357,44 +359,24 @@ fn pick_active_effect(edit app: App, title: Str, ids: [Id<Effect>]) -> Id<Effect
   ids[found[at]]
 }
 
+// What can be typed in full to put an effect's row ahead. Its title is here too, since several rows
+// can have the same one.
+fn whole_names(fight: Encounter, id: Id<Effect>, title: Str) -> List<Str> {
+  effect = fight.effects.at(id)
+  [title, effect.name, fight.name_of(effect.caster), fight.name_of(effect.target)]
+}
+
 fn effect_detail(fight: Encounter, effect: Effect) -> Text {
   left = news.time_left(fight, effect)
   if effect.concentration is none { left } else { "{left} (concentration)" }
 }
 
-// Returns the positions of the effects that match. Those whose title, name, caster or target was
-// typed in full come first, and each group stays as the search ranks it.
-fn effects_matching(app: App, ids: [Id<Effect>], titles: [Text]) -> List<Size> {
-  claim if ids.any(id => has_name(app.fight, id, app.typed)) {
-    result.first() is some(at)
-      and (catalog.is_same_name(titles[at], app.typed) or has_name(app.fight, ids[at], app.typed))
-  }
-
-  key = unicode.name_key(app.typed)
-  positions = List.filled_by(ids.size, at => Size(at))
-  is_named = positions.map(at => {
-    effect = app.fight.effects.at(ids[at])
-    [
-      titles[at][..],
-      effect.name,
-      app.fight.name_of(effect.caster),
-      app.fight.name_of(effect.target),
-    ].any(name => unicode.name_key(name) == key)
-  })
-
-  // The search can miss a whole name, as it does Strauß if STRAUSS is typed.
-  ranked = catalog.matches(app.typed, titles)
-  seen = Set.of(ranked)
-  missed = positions.filter(at => is_named[at] and not seen.has(at))
-  ranked.filter(at => is_named[at]) + missed + ranked.filter(at => not is_named[at])
-}
-
 // Whether this is the whole name of the effect, of its caster or of its target.
 spec fn has_name(fight: Encounter, id: Id<Effect>, name: Str) -> Bool {
   fight.effects.get(id) is some(effect)
-    and (catalog.is_same_name(effect.name, name)
+    and (search.is_same_name(effect.name, name)
       or fight.combatants.get(effect.caster) is some(caster)
-        and catalog.is_same_name(caster.name, name)
+        and search.is_same_name(caster.name, name)
       or fight.combatants.get(effect.target) is some(target)
-        and catalog.is_same_name(target.name, name))
+        and search.is_same_name(target.name, name))
 }

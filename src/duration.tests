@@ -1,9 +1,9 @@
 // What the duration question offers for what's typed in it.
 import random
-import ./catalog
 import ./harness {
   Table, after, down, first_turn, gaps, one_of, party_with, some_beginnings, some_letters,
 }
+import ./search
 
 const count_hint = "Type a number of rounds, as in 2 or 2 rounds."
 
@@ -245,12 +245,12 @@ test "a search offers just the durations whose words it begins, or else the hint
     row = rows[rng.below(rows.size)]
     stray =
       one_of(["", "", some_letters(row, edit rng), "ten", "one", "this", "orc", "t 2"], edit rng)
-    search = "{some_beginnings(row, edit rng)} {stray} {some_beginnings(row, edit rng)}"
+    typed = "{some_beginnings(row, edit rng)} {stray} {some_beginnings(row, edit rng)}"
     var table = copy asked
-    table.press(if rng.below(2) == 0 { search } else { search.upper_ascii() })
+    table.press(if rng.below(2) == 0 { typed } else { typed.upper_ascii() })
 
-    wanted = catalog.matches(search, rows).map(at => rows[at]).filter(offer => {
-      search.words().all(word => " {offer}".lower_ascii().contains(" {word}".lower_ascii()))
+    wanted = search.matches(typed, rows).map(at => rows[at]).filter(offer => {
+      typed.words().all(word => " {offer}".lower_ascii().contains(" {word}".lower_ascii()))
     })
 
     expect table.offers() == wanted and table.screen.contains(count_hint) == wanted.is_empty()

@@ -6,6 +6,7 @@ import idmap { Id, IdMap }
 import unicode
 import ./catalog
 import ./effect { Adjustment, Casting, Effect, Rounds }
+import ./search
 
 pub type Direction = up | down
 
@@ -95,7 +96,7 @@ pub type Encounter {
 
   claim every id: Id<Effect> {
     if @effects.get(id) is some(effect) and effect.concentration is some(name) {
-      catalog.is_same_name(name, effect.name)
+      search.is_same_name(name, effect.name)
     }
   }
 
@@ -579,7 +580,7 @@ spec fn breaks(fight: Encounter, casting: Casting, effect: Effect) -> Bool {
   is_recast = casting.concentrates and casting.caster == effect.caster
   is_incapacitated = catalog.incapacitates(casting.name) and casting.targets.has(effect.caster)
   is_joined = is_recast
-    and catalog.is_same_name(effect.name, casting.name)
+    and search.is_same_name(effect.name, casting.name)
     and fight.combatants.get(effect.caster) is some(caster)
     and caster.turns_begun == effect.caster_turns
   (is_recast or is_incapacitated) and not is_joined

@@ -1,7 +1,5 @@
 // Finding a row by a few letters, or by a whole name.
 import random
-import unicode
-import ./catalog
 import ./harness { Table, after, down, escape, first_turn, gaps, home, one_of }
 
 // Cleric's first turn has begun, and the second goblin is Goblin 2.
@@ -9,6 +7,15 @@ const goblins = "nCleric 20\rGoblin 15\rGoblin 14\r\r "
 
 // The titles of the effects that the open picker lists, without their time left.
 fn Table.offered_titles(self) -> List<Text> { @offers().map(row => "{row.cut_text("  ").0}") }
+
+test "a whole name goes first, and the others stay as the search ranks them" {
+  names: List<Text> = ["Orc Chief 2", "Wizard", "Orc Chief", "Orcish Chieftain", "Chief Orc"]
+
+  // Two spaces give the same words to the search, but aren't anyone's whole name.
+  others = matches("chief  orc", names).filter(at => at != 4)
+  expect others.size == 3
+  expect matches(each("Chief Orc", " cHIEF oRC  "), names) == [4] + others
+}
 
 test "an effect is still found by any of its letters" {
   expect after("{first_turn}arof").row().starts_with("Ray of Frost ")
@@ -88,7 +95,7 @@ test "the rows with a whole name go first, and each group stays as the search ra
     typed = "{one_of(gaps, edit rng)}{spelling}{one_of(gaps, edit rng)}"
     table.press(typed)
 
-    ranked = catalog.matches(typed, titles).map(at => titles[at])
+    ranked = matches(typed, titles).map(at => titles[at])
     named = (ranked + titles.filter(title => not ranked.has(title))).filter(
       title => names_in[title].has(name)
     )
