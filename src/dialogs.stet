@@ -1,27 +1,16 @@
 // The questions that open over the main screen.
 import idmap { Id }
-import unicode
 import extra/term_ui as ui
 import ./app { App }
 import ./catalog
-import ./effect { Adjustment, Casting, Effect, Lasts, Rounds }
+import ./duration
+import ./effect { Adjustment, Casting, Effect }
 import ./encounter { Combatant, Encounter }
 import ./news
 import ./picker { Choice, Stakes, pick }
 import ./roster
 import ./search
 import ./widgets { hints, warning }
-
-const count_hint = "Type a number of rounds, as in 2 or 2 rounds."
-
-const common_durations: List<Lasts> = [
-  :until_start(:caster),
-  :until_end(:caster),
-  :until_start(:target),
-  :until_end(:target),
-  :rounds(10),
-  :until_ended,
-]
 
 pub fn show(edit app: App) {
   dialog = app.dialog else return
@@ -147,11 +136,12 @@ fn choose_caster(edit app: App, draft: Casting) {
   app.open(:choosing_duration(Casting { ..draft, caster: casters[found[at]] }))
 }
 
+// Each claim here is a rule that users rely on, and none is there just to help a proof.
 fn choose_duration(edit app: App, draft: Casting) {
   claim App.apply.calls.size == Int(pick returned some(_))
   claim before App.apply(_, chosen) {
     last pick(_, _, _, rows) returned some(row)
-      and wording(old app, draft, chosen.lasts) == rows[row].name
+      and duration.wording(old app.fight, draft, chosen.lasts) == rows[row].name
       and chosen == Casting { ..draft, lasts: chosen.lasts }
   }
 
@@ -164,23 +154,19 @@ fn choose_duration(edit app: App, draft: Casting) {
   }
 
   // Once a digit is typed, no number of rounds is applied but the one that was typed.
-  claim before App.apply(_, chosen) {
-    if chosen.lasts is :rounds(rounds) and (old app.typed).bytes.any(c => c.is_digit()) {
-      has_only_number((old app.typed).bytes, rounds)
-    }
-  }
+  claim before App.apply(_, chosen) { duration.has_no_other_rounds(old app.typed, chosen.lasts) }
 
   // A duration that begins with a number lasts exactly that many rounds, or isn't applied.
   claim before App.apply(_, chosen) {
-    if begins_with_number(old app.typed) {
-      chosen.lasts is :rounds(rounds) and has_only_number((old app.typed).bytes, rounds)
+    if duration.read(old app.typed) is :count(_) | :other_number {
+      chosen.lasts is :rounds(rounds) and duration.has_only_number((old app.typed).bytes, rounds)
     }
   }
 
   // A duration that's searched for is applied only if each typed word begins one of its words.
   claim before App.apply(_, chosen) {
-    if number_of_count(old app.typed) is none {
-      begins_words(old app.typed, wording(old app, draft, chosen.lasts))
+    if duration.read(old app.typed) is not :count(_) {
+      duration.begins_words(old app.typed, duration.wording(old app.fight, draft, chosen.lasts))
     }
   }
 
@@ -191,115 +177,13 @@ fn choose_duration(edit app: App, draft: Casting) {
     true
   })
 
-  durations = durations_matching(app, draft)
-  choices = durations.map(lasts => Choice { name: wording(app, draft, lasts) })
+  durations = duration.offers(app.typed, app.fight, draft)
+  choices = durations.map(lasts => Choice { name: duration.wording(app.fight, draft, lasts) })
   title = "How long does {draft.name} last?"
   stakes = Stakes { concentrates: draft.concentrates, losses: news.forecast(app.fight, draft) }
-  at = pick(edit app, title, "a few letters, or a number of rounds", choices, count_hint, stakes)
-    else return
+  placeholder = "a few letters, or a number of rounds"
+  at = pick(edit app, title, placeholder, choices, duration.hint, stakes) else return
   app.apply(Casting { ..draft, lasts: durations[at] })
-}
-
-// Whether the text has this number, with its sign, and no other digit.
-spec fn has_only_number(text: [u8], number: Int) -> Bool {
-  any start in 0..text.size {
-    any end in start..=text.size {
-      parsed_int(text[start..end]) == number
-        and not text[..start].any(c => c.is_digit() or c == '-')
-        and not text[end..].any(c => c.is_digit())
-    }
-  }
-}
-
-fn durations_matching(app: App, draft: Casting) -> List<Lasts> {
-  // Once a digit is typed, no number of rounds is offered but the one that was typed.
-  claim every lasts in result {
-    if lasts is :rounds(rounds) and app.typed.bytes.any(c => c.is_digit()) {
-      has_only_number(app.typed.bytes, rounds)
-    }
-  }
-
-  // What's read as a count offers that many rounds, if it can, and no other kind of duration.
-  claim if number_of_count(app.typed) is some(written) {
-    if parsed_int(written) is some(number) and 1 <= number <= Int.max_value() {
-      result is [:rounds(rounds)] and rounds == number
-    } else {
-      result.is_empty()
-    }
-  }
-
-  claim if number_of_count(app.typed) is none {
-    every lasts in result { begins_words(app.typed, wording(app, draft, lasts)) }
-  }
-
-  if number_of_count(app.typed) is some(written) {
-    number = written.to_int() else return []
-    return if Rounds.of(number) is some(rounds) { [:rounds(rounds)] } else { [] }
-  }
-
-  // The search would find "2 end" in "until the end of Bandit 2's next turn".
-  if begins_with_number(app.typed) { return [] }
-
-  var durations = common_durations.filter(lasts => lasts != draft.lasts)
-  durations.insert(0, draft.lasts)
-
-  // For an effect on its own caster, two durations can read the same, and then they are the same.
-  var wordings = List<Text>(), distinct = List<Lasts>()
-  for lasts in durations {
-    if wordings.has(wording(app, draft, lasts)) { continue }
-    wordings.push(wording(app, draft, lasts))
-    distinct.push(lasts)
-  }
-
-  // The search ranks them, but alone it would find "ten" in "until the end of Orc's next turn".
-  found = search.matches(app.typed, wordings)
-    .map(at => distinct[at])
-    .filter(lasts => begins_words(app.typed, wording(app, draft, lasts)))
-
-  // The search takes digits as letters, so it would find "round 1" in "for 10 rounds".
-  has_digit = app.typed.bytes.any(c => c.is_digit())
-  if has_digit { found.filter(lasts => lasts is not :rounds(_)) } else { found }
-}
-
-// Whether each typed word begins one of the text's words, ignoring case.
-fn begins_words(typed: Str, text: Str) -> Bool {
-  claim result == every beginning in unicode.words(typed) {
-    any word in unicode.words(text) {
-      unicode.name_key(word).starts_with(unicode.name_key(beginning))
-    }
-  }
-
-  keys = unicode.words(text).map(word => unicode.name_key(word))
-  unicode.words(typed).all(word => keys.any(key => key.starts_with(unicode.name_key(word))))
-}
-
-// Whether a digit comes first, after any "for", signs and spaces.
-fn begins_with_number(typed: Str) -> Bool {
-  (opening, rest) = unicode.split_prefix_where(typed, c => not unicode.is_digit(c))
-  word = unicode.trim_where(opening, c => c.is_space() or c is '+' | '-')
-  not rest.is_empty() and word.lower_ascii() is "" | "for"
-}
-
-// Returns the number in a count such as "3", "2r" or "for 2 rounds", or none for any other text.
-// It's returned as it was written, since one that's too large for an Int is still a count.
-fn number_of_count(typed: Str) -> Str? {
-  claim if result is some(written) and parsed_int(written) is some(number) {
-    has_only_number(typed.bytes, number)
-  }
-
-  first = try typed.bytes.find_where(c => c.is_digit())
-  last = try typed.bytes.find_last_where(c => c.is_digit())
-  if not typed.bytes[first..=last].all(c => c.is_digit()) { return none }
-  start = if typed.get(first - 1) is some('+' | '-') { first - 1 } else { first }
-  opening = unicode.trim(typed[..start]).lower_ascii()
-  unit = unicode.trim(typed[last + 1..]).lower_ascii()
-  if opening is not "" | "for" or not "rounds".starts_with(unit) { return none }
-  prove not typed.bytes[..start].any(c => c == '-')
-  typed[start..last + 1]
-}
-
-fn wording(app: App, draft: Casting, lasts: Lasts) -> Text {
-  news.duration_of(app.fight, Casting { ..draft, lasts })
 }
 
 fn choose_dismissal(edit app: App, combatant: Id<Combatant>) {

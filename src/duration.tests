@@ -3,7 +3,6 @@ import random
 import ./harness {
   Table, after, down, first_turn, gaps, one_of, party_with, some_beginnings, some_letters,
 }
-import ./search
 
 const count_hint = "Type a number of rounds, as in 2 or 2 rounds."
 
@@ -20,6 +19,21 @@ fn expect_refused(spell: Str, target: Str, typed: Str) {
   table.press("\r")
   expect table.effects().is_empty() and table.screen.contains("How long does {spell} last?")
   expect table.screen.contains(count_hint)
+}
+
+test read {
+  "3"                     => :count("3")
+  " For -02 ROU "         => :count("-02")
+  "99999999999999999999r" => :count("99999999999999999999")
+  "2 rnds"                => :other_number
+  "for - 2"               => :other_number
+  "+for 2"                => :other_number
+  "٣"                     => :other_number
+  "1٣"                    => :other_number
+  "fo 10"                 => :words_and_number
+  "end goblin 2"          => :words_and_number
+  "for"                   => :words
+  ""                      => :words
 }
 
 // ## Nothing typed
